@@ -1,0 +1,23 @@
+// Every screen is drawn on a stage of one size, in the middle of the terminal.
+import extra/tui { Frame, Style }
+
+pub const columns = 80
+pub const rows = 24
+
+pub const plain = Style {}
+pub const muted = Style { dim: true }
+pub const strong = Style { bold: true }
+pub const warm = Style { color: :yellow, bold: true }
+
+pub fn put_centered(edit frame: Frame, column: Int, row: Int, text: Str, style: Style) {
+  frame.put(column - tui.display_width(text) / 2, row, text, style)
+}
+
+// Lists keys and what they do along a row.
+pub fn put_keys(edit frame: Frame, row: Int, keys: [(Str, Str)]) {
+  frame.put(1, row, "", plain)
+  for (key, action) in keys {
+    frame.append(key, warm)
+    frame.append(" {action}  ", plain)
+  }
+}

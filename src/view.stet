@@ -1,0 +1,48 @@
+// What the screen shows, and what each key does.
+import extra/term_ui as ui
+import extra/tui { Frame }
+import ./app { App }
+import ./concourse
+import ./hours
+import ./stage
+
+// This runs again after every key or timer, so the state changes only inside a handler.
+pub fn show(edit app: App) {
+  ui.with_size((columns, rows) => {
+    if columns < stage.columns or rows < stage.rows {
+      // The town waits, since the player can't watch it.
+      ui.text("The concourse needs {stage.columns} columns and {stage.rows} rows.")
+      ui.text("Enlarge the terminal to go on, or press q to quit.")
+      if ui.is_pressed(:char('q')) { ui.quit() }
+    } else {
+      handle_events(edit app)
+      ui.canvas((edit frame) => draw_centered(edit frame, app))
+    }
+  })
+}
+
+fn handle_events(edit app: App) {
+  if ui.is_pressed(:char('q')) { ui.quit() }
+  if ui.is_pressed(:char(' ')) { app.is_paused = not app.is_paused }
+  if ui.is_pressed(:char('f')) { app.is_fast = not app.is_fast }
+  if not app.is_paused and ui.every("tick", app.tick_period()) { app.tick() }
+}
+
+fn draw_centered(edit screen: Frame, app: App) {
+  var frame = Frame.new((stage.columns, stage.rows))
+  draw_header(edit frame, app)
+  concourse.draw(edit frame)
+  stage.put_keys(edit frame, 23, [("space", "pause"), ("f", "fast"), ("q", "quit")])
+
+  left = max(screen.columns - stage.columns, 0) / 2
+  top = max(screen.rows - stage.rows, 0) / 2
+  screen.put_frame(left, top, frame)
+}
+
+fn draw_header(edit frame: Frame, app: App) {
+  frame.put(1, 0, hours.text(app.now), stage.strong)
+  frame.append(
+    if app.is_paused { " paused" } else if app.is_fast { " fast" } else { "" },
+    stage.warm,
+  )
+}

@@ -1,0 +1,59 @@
+// A Session runs the view with no terminal.
+type Player { app: App, session: ui.Session = ui.Session.new((80, 24)) }
+
+fn Player.new() -> Player {
+  var player = Player { app: App {} }
+  _ = player.screen()
+  player
+}
+
+fn Player.screen(edit self) -> Text {
+  @session.render((edit provider) => with ui.View = edit provider { show(edit @app) }).text()
+}
+
+fn Player.press(edit self, keys: Str) -> Text {
+  @session.send_keys(keys)
+  @screen()
+}
+
+// Lets the real time pass that the town would need for these minutes.
+fn Player.wait(edit self, minutes: Int) -> Text {
+  for _ in 0..minutes * hours.minute {
+    @session.advance(@app.tick_period())
+    _ = @screen()
+  }
+
+  @screen()
+}
+
+test "the concourse shows the kiosk, and each stairway with its walk" {
+  var player = Player.new()
+  screen = player.screen()
+  for text in ["18:00", "KIOSK", "Station 1 min", "Stadium 6 min", "Park 2 min"] {
+    expect screen.contains(text)
+  }
+}
+
+test "the clock runs, unless it's paused" {
+  var player = Player.new()
+  expect player.wait(2).contains("18:02")
+  _ = player.press(" ")
+  expect player.wait(2).contains("18:02 paused")
+  _ = player.press(" f")
+  expect player.wait(1).contains("18:03 fast") and player.app.tick_period() == 40ms
+}
+
+test "the town waits while the terminal is too small" {
+  var player = Player.new()
+  player.session.resize((79, 24))
+  expect player.screen().contains("needs 80 columns")
+  _ = player.wait(2)
+  player.session.resize((120, 40))
+  expect player.screen().contains("18:00")
+}
+
+test "a screen of any size can be drawn" (columns: u8, rows: u8) {
+  var player = Player.new()
+  player.session.resize((Int(columns), Int(rows)))
+  _ = player.screen()
+}
