@@ -1,0 +1,61 @@
+fn town_for(seed: Int) -> Town {
+  var rng = random.new(seed)
+  plan(edit rng, 6)
+}
+
+fn all_of(town: Town, what: Happening) -> List<Event> {
+  town.events.filter(event => event.what == what)
+}
+
+test "a seed always gives the same evening, and another seed a different one" {
+  expect town_for(1) == town_for(1) and town_for(1) != town_for(2)
+}
+
+test "every evening has four stories, all within opening hours" (seed: Int) {
+  stories = town_for(seed).events.filter(event => event.what is :rain | :stoppage | :sale)
+  expect stories.size == 4
+  expect stories.all(story => hours.opening < story.from < story.until < hours.closing)
+}
+
+test "the town never contradicts itself" (seed: Int) {
+  town = town_for(seed)
+  for time in start..hours.closing {
+    now = town.events.filter(event => event.is_on(time)).map(event => event.what)
+    expect Set.of(now).size == now.size
+    if now.has(:stoppage) {
+      expect not now.any(
+        what => what is :train | :late_train | :first_train | :fans_arrive | :recall
+      )
+    }
+
+    if now.has(:rain) { expect not now.has(:clouds) and not now.has(:clearing) }
+    if now.has(:clearing) { expect town.has_begun(:rain, time) }
+    if now.has(:half_time) or now.has(:rout) {
+      expect not town.has_begun(:called_off, time) and not town.has_begun(:full_time, time)
+    }
+  }
+}
+
+test "the game ends once, either early or at full time" (seed: Int) {
+  ends = town_for(seed).events.filter(event => event.what is :called_off | :full_time)
+  expect ends.size == 1
+  if ends[0].what is :called_off {
+    expect kick_off < ends[0].from < full_time
+  } else {
+    expect ends[0].from == full_time
+  }
+}
+
+test "games often end early, and often don't" {
+  var early = 0
+  for seed in 0..200 { early += all_of(town_for(seed), :called_off).size }
+  expect 80 <= early <= 140
+}
+
+test "red herrings are added to the same news" (seed: Int) {
+  var rng = random.new(seed)
+  plain = plan(edit rng, 0)
+  tricky = town_for(seed)
+  expect tricky.events.size == plain.events.size + 6
+  expect plain.events.all(event => tricky.events.has(event))
+}
