@@ -48,6 +48,11 @@ pub fn Town.is_on(self, what: Happening, time: Tick) -> Bool {
   @events.any(event => event.what == what and event.is_on(time))
 }
 
+// Whether someone at that place could see it going on.
+pub fn Town.shows(self, what: Happening, place: Place, time: Tick) -> Bool {
+  what.is_seen_from(place) and @is_on(what, time)
+}
+
 pub fn Town.has_begun(self, what: Happening, time: Tick) -> Bool {
   claim result == any event in @events { event.what == what and event.from <= time }
 

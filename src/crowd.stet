@@ -1,0 +1,157 @@
+// Everyone who comes down the stairs in an evening, and the marks that the town has left on them.
+import random { Rng }
+import ./hours { Tick, minute }
+import ./places { Place }
+import ./schedule
+import ./town { Happening, Town }
+
+pub type Clue = wet_umbrella | rolled_umbrella | scarf | bag | suitcase | running
+
+pub data Passerby {
+  from: Place,
+  to: Place,
+  set_off: Tick,
+  // When they reach the foot of the stairs.
+  arrival: Tick,
+  clues: List<Clue>,
+}
+
+// Why people leave a place, and how many do in an hour. With no `to`, they may be going anywhere.
+table Errand     | cause: Happening | from: Place | to: Place? | clues: [Clue]         | hourly: Int {
+  commute        | :train           | :station    | none       | [:suitcase]           | 150
+  connection     | :late_train      | :station    | :buses     | [:suitcase, :running] | 80
+  dash           | :late_train      | :station    | :buses     | [:running]            | 50
+  detour         | :stoppage        | :station    | :buses     | [:running]            | 90
+  backlog        | :first_train     | :station    | none       | [:suitcase]           | 120
+  return_to_rail | :recall          | :buses      | :station   | [:running]            | 110
+  transfer       | :late_bus        | :buses      | :station   | [:running]            | 100
+  late_home      | :long_meeting    | :offices    | :buses     | [:running]            | 130
+  to_the_game    | :fans_arrive     | :station    | :stadium   | [:scarf]              | 110
+  snack          | :half_time       | :stadium    | :store     | [:scarf]              | 80
+  given_up       | :rout            | :stadium    | :station   | [:scarf]              | 25
+  sent_home      | :called_off      | :stadium    | :station   | [:scarf]              | 150
+  after_the_game | :full_time       | :stadium    | :station   | [:scarf]              | 150
+  bargain        | :sale            | :store      | none       | [:bag]                | 80
+  bric_a_brac    | :flea_market     | :park       | none       | [:bag]                | 70
+}
+
+// How many people leave each place in an hour for no special reason.
+table hourly_strollers(place: Place) -> Int {
+  :park              => 36
+  :buses or :offices => 24
+  :station or :store => 14
+  :stadium           => 6
+}
+
+// What could honestly explain a clue on this person. It's written apart from `Errand` so that each
+// checks the other.
+pub spec fn is_explained(clue: Clue, town: Town, from: Place, set_off: Tick) -> Bool {
+  any event in town.events {
+    could_cause(event.what, clue)
+      and event.what.is_seen_from(from)
+      and event.from <= set_off < event.until
+  }
+}
+
+spec fn could_cause(what: Happening, clue: Clue) -> Bool {
+  match clue {
+    :wet_umbrella => what is :rain | :fountain_show
+    :rolled_umbrella => what is :clouds | :clearing
+    :scarf => what is :fans_arrive | :half_time | :rout | :called_off | :full_time
+    :bag => what is :sale | :flea_market
+    :suitcase => what is :train | :late_train | :first_train
+    :running => what is :stoppage | :recall | :late_train | :late_bus | :long_meeting
+  }
+}
+
+pub spec fn is_honest(person: Passerby, town: Town) -> Bool {
+  person.arrival >= person.set_off + person.from.walk_minutes * minute
+    and every clue in person.clues { is_explained(clue, town, person.from, person.set_off) }
+}
+
+// The people are private, so that the only way to see one is to wait for them.
+pub type Crowd { pub readonly town: Town, people: List<Passerby> }
+  // No clue is made up, and nobody is quicker than the walk.
+  claim every person in @people { is_honest(person, @town) }
+
+pub fn Crowd.new(town: Town, edit rng: Rng) -> Crowd {
+  claim result.town == town
+
+  var people = List<Passerby>()
+  for time in schedule.start..hours.closing {
+    invariant every person in people { is_honest(person, town) }
+
+    people += departures(town, time, edit rng)
+  }
+
+  Crowd { town, people: people.sorted_by(person => person.arrival) }
+}
+
+// Those who reached the concourse after `since` and no later than `now`, in that order.
+pub fn Crowd.arrivals(self, since: Tick, now: Tick) -> List<Passerby> {
+  claim every person in result { is_honest(person, @town) and person.arrival <= now }
+
+  @people.filter(person => since < person.arrival <= now)
+}
+
+fn departures(town: Town, time: Tick, edit rng: Rng) -> List<Passerby> {
+  claim every person in result { is_honest(person, town) }
+
+  var people = List<Passerby>()
+  for place in Place.all {
+    invariant every person in people { is_honest(person, town) }
+
+    if is_due(hourly_strollers(place), edit rng) {
+      people.push(set_off(town, time, place, anywhere_but(place, edit rng), [], edit rng))
+    }
+  }
+
+  for errand in Errand.all {
+    invariant every person in people { is_honest(person, town) }
+
+    if town.is_on(errand.cause, time) and is_due(errand.hourly, edit rng) {
+      to = errand.to else anywhere_but(errand.from, edit rng)
+      people.push(set_off(town, time, errand.from, to, errand.clues, edit rng))
+    }
+  }
+
+  people
+}
+
+fn is_due(hourly: Int, edit rng: Rng) -> Bool { rng.below(hours.hour) < hourly }
+
+fn anywhere_but(place: Place, edit rng: Rng) -> Place {
+  rng.choice(Place.all.filter(other => other != place)) else panic("there are other places")
+}
+
+fn set_off(
+  town: Town,
+  time: Tick,
+  from: Place,
+  to: Place,
+  clues: [Clue],
+  edit rng: Rng,
+) -> Passerby {
+  proved require every clue in clues { is_explained(clue, town, from, time) }
+  claim is_honest(result, town)
+
+  dawdling = if clues.has(:running) { 0 } else { rng.between(0, minute) }
+  arrival = time + from.walk_minutes * minute + dawdling
+  var person = Passerby { from, to, set_off: time, arrival, clues }
+
+  // Some people have no umbrella, so one dry passerby doesn't show that the rain is over.
+  if umbrella(town, from, time) is some(clue) and rng.chance(0.8) { person.clues.push(clue) }
+  person
+}
+
+fn umbrella(town: Town, place: Place, time: Tick) -> Clue? {
+  claim if result is some(clue) { is_explained(clue, town, place, time) }
+
+  if town.shows(:rain, place, time) or town.shows(:fountain_show, place, time) {
+    :wet_umbrella
+  } else if town.shows(:clouds, place, time) or town.shows(:clearing, place, time) {
+    :rolled_umbrella
+  } else {
+    none
+  }
+}

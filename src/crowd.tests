@@ -1,0 +1,69 @@
+import ./hours { at }
+import ./town { Event }
+
+const begins = at(19, 0)
+const ends = at(19, 30)
+
+// Everyone who passes on an evening when just one thing happens.
+fn passersby_during(what: Happening, seed: Int = 1) -> List<Passerby> {
+  var rng = random.new(seed)
+  town = Town { events: [Event { what, from: begins, until: ends }] }
+  Crowd.new(town, edit rng).arrivals(0, hours.closing)
+}
+
+fn with_clue(people: [Passerby], clue: Clue) -> List<Passerby> {
+  people.filter(person => person.clues.has(clue))
+}
+
+test "in a town where nothing happens, people pass with no clues" {
+  var rng = random.new(1)
+  people = Crowd.new(Town {}, edit rng).arrivals(0, hours.closing)
+  expect people.size > 200
+  expect people.all(person => person.clues.is_empty() and person.from != person.to)
+}
+
+test "rain comes down each outdoor stairway only after its walk" (seed: Int) {
+  wet = with_clue(passersby_during(:rain, seed), :wet_umbrella)
+  expect wet.size > 10
+  for person in wet {
+    walk = match person.from {
+      :park => 2
+      :buses => 3
+      :offices => 4
+      :stadium => 6
+      :station | :store => panic("it doesn't rain indoors")
+    }
+
+    expect begins + walk * minute <= person.arrival < ends + (walk + 1) * minute
+  }
+}
+
+test "the fountain wets only the park" {
+  wet = with_clue(passersby_during(:fountain_show), :wet_umbrella)
+  expect wet.size > 5 and wet.all(person => person.from is :park)
+}
+
+test "a stopped train sends people running from the station to the buses" {
+  runners = with_clue(passersby_during(:stoppage), :running)
+  expect runners.size > 20 and runners.all(person => (person.from, person.to) == (:station, :buses))
+}
+
+test "fans go for snacks at half-time, and for their trains when the game is off" {
+  for (what, to) in [(Happening.half_time, Place.store), (Happening.called_off, Place.station)] {
+    fans = with_clue(passersby_during(what), :scarf)
+    expect fans.size > 20 and fans.all(fan => fan.from is :stadium and fan.to == to)
+  }
+}
+
+test "everything that happens leaves a clue on somebody" {
+  expect passersby_during(each(Happening.all)).any(person => not person.clues.is_empty())
+}
+
+test "nobody is seen before they arrive, and they come in order" {
+  var rng = random.new(1)
+  crowd = Crowd.new(Town {}, edit rng)
+  person = crowd.arrivals(begins, ends)[0]
+  expect not crowd.arrivals(0, person.arrival - 1).has(person)
+  expect crowd.arrivals(person.arrival - 1, person.arrival).has(person)
+  expect crowd.arrivals(0, ends).map(other => other.arrival).is_sorted()
+}
