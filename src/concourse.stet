@@ -1,11 +1,10 @@
-// Draws the concourse from above: its walls, shops and stairways, and the player's kiosk.
+// Draws the concourse from above: its walls, shops and stairways, the kiosk and the crowd.
 import extra/tui { Frame, Style }
+import ./evening { Evening }
+import ./figures
+import ./floor { kiosk_column, north_row, south_row }
 import ./places { Place, Wall }
 import ./stage
-
-const north_row = 2
-const south_row = 11
-const kiosk_column = 40
 
 const shops: [(Wall, Int, Str)] = [
   (:north, 18, "noodles"),
@@ -21,7 +20,7 @@ fn wall_row(wall: Wall) -> Int {
   if wall is :north { north_row } else { south_row }
 }
 
-pub fn draw(edit frame: Frame) {
+pub fn draw(edit frame: Frame, evening: Evening) {
   for wall in Wall.all {
     frame.put(0, wall_row(wall), "━".repeat(stage.columns), stage.muted)
   }
@@ -32,6 +31,18 @@ pub fn draw(edit frame: Frame) {
 
   for place in Place.all { draw_stairway(edit frame, place) }
   draw_kiosk(edit frame)
+  draw_crowd(edit frame, evening)
+}
+
+fn draw_crowd(edit frame: Frame, evening: Evening) {
+  now = evening.now
+  people = evening.passersby(now - floor.longest_crossing)
+  for person in people { figures.draw_drips(edit frame, person, now) }
+
+  // Those with clues are drawn last, so that nobody without one hides them.
+  for person in people.sorted_by(person => person.clues.size) {
+    if floor.spot(person, now) is some(spot) { figures.draw(edit frame, person, spot, now) }
+  }
 }
 
 fn draw_stairway(edit frame: Frame, place: Place) {

@@ -10,7 +10,14 @@ import ./app { App }
 import ./view
 
 // Keep a kiosk underground, and work out from the passersby what's happening upstairs.
-data Options is cli.Cli {}
+data Options {
+  seed: Int?,  // play the week with this number, to replay or share it
+}
+
+Options is cli.Cli { seed as "--seed N" }
+
+// Few enough that the number of a week is easy to pass on.
+const fresh_seeds = 1_000_000
 
 // How long the program has to finish after a signal such as SIGTERM.
 const time_to_stop = 5s
@@ -32,8 +39,8 @@ fn run_on_screen(edit app: App) -> ui.Ending {
 }
 
 fn main() -> u8 {
-  _ = cli.read<Options>("upstairs") catch e { return cli.report(e) }
-  var app = App {}
+  options = cli.read<Options>("upstairs") catch e { return cli.report(e) }
+  var app = App.new(options.seed else Random.below(fresh_seeds))
   ending = run_on_screen(edit app) catch e {
     return io.report(1, "upstairs: can't use the terminal: {e}")
   }

@@ -25,13 +25,13 @@ fn handle_events(edit app: App) {
   if ui.is_pressed(:char('q')) { ui.quit() }
   if ui.is_pressed(:char(' ')) { app.is_paused = not app.is_paused }
   if ui.is_pressed(:char('f')) { app.is_fast = not app.is_fast }
-  if not app.is_paused and ui.every("tick", app.tick_period()) { app.tick() }
+  if not app.is_paused and ui.every("tick", app.tick_period()) { app.evening.tick() }
 }
 
 fn draw_centered(edit screen: Frame, app: App) {
   var frame = Frame.new((stage.columns, stage.rows))
   draw_header(edit frame, app)
-  concourse.draw(edit frame)
+  concourse.draw(edit frame, app.evening)
   stage.put_keys(edit frame, 23, [("space", "pause"), ("f", "fast"), ("q", "quit")])
 
   left = max(screen.columns - stage.columns, 0) / 2
@@ -40,7 +40,7 @@ fn draw_centered(edit screen: Frame, app: App) {
 }
 
 fn draw_header(edit frame: Frame, app: App) {
-  frame.put(1, 0, hours.text(app.now), stage.strong)
+  frame.put(1, 0, hours.text(app.evening.now), stage.strong)
   frame.append(
     if app.is_paused { " paused" } else if app.is_fast { " fast" } else { "" },
     stage.warm,

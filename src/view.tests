@@ -2,7 +2,7 @@
 type Player { app: App, session: ui.Session = ui.Session.new((80, 24)) }
 
 fn Player.new() -> Player {
-  var player = Player { app: App {} }
+  var player = Player { app: App.new(1) }
   _ = player.screen()
   player
 }
@@ -32,6 +32,11 @@ test "the concourse shows the kiosk, and each stairway with its walk" {
   for text in ["18:00", "KIOSK", "Station 1 min", "Stadium 6 min", "Park 2 min"] {
     expect screen.contains(text)
   }
+}
+
+test "people are already walking by at opening time" {
+  var player = Player.new()
+  expect player.screen().contains("Λ")
 }
 
 test "the clock runs, unless it's paused" {
