@@ -1,0 +1,87 @@
+// The kiosk's notice board: what was posted, and how each notice was judged.
+import ./hours { Tick, minute }
+import ./news { Headline, Verdict, is_news_from }
+import ./town { Town }
+
+// How long it takes for someone to go up, look, and come back with a verdict.
+pub const checking_time = 4 * minute
+
+// The verdict is fixed when the notice is posted, but the player doesn't learn it until `checked`.
+pub data Notice { headline: Headline, posted: Tick, checked: Tick, verdict: Verdict }
+
+pub type Board { pub readonly town: Town, pub readonly notices: List<Notice> = [] }
+  // A notice is called wrong exactly if it was false when it was posted.
+  claim every notice in @notices {
+    (notice.verdict is :wrong) == not notice.headline.is_true(@town, notice.posted)
+  }
+
+  // The same news never pays twice.
+  claim every later in 0..@notices.size {
+    every earlier in 0..later {
+      if @notices[later].verdict.goodwill > 0 {
+        is_other_news(@town, @notices[earlier], @notices[later].headline, @notices[later].posted)
+      }
+    }
+  }
+
+// Either the earlier notice said something else, or it has been false at some time since.
+spec fn is_other_news(town: Town, earlier: Notice, headline: Headline, now: Tick) -> Bool {
+  earlier.headline != headline
+    or any time in earlier.posted..now { not headline.is_true(town, time) }
+}
+
+// It's news, it's within 20 minutes of when a clue could first arrive, and it hasn't been posted.
+spec fn is_first_and_early(board: Board, headline: Headline, now: Tick) -> Bool {
+  any broke: Tick {
+    is_news_from(headline, board.town, broke, now)
+      and now <= broke + (headline.source.walk_minutes + 20) * minute
+      and every notice in board.notices { notice.headline != headline or notice.posted < broke }
+  }
+}
+
+pub fn Board.new(town: Town) -> Board { Board { town } }
+
+pub fn Board.is_checking(self, headline: Headline, now: Tick) -> Bool {
+  @notices.any(notice => notice.headline == headline and now < notice.checked)
+}
+
+// Does nothing while the same headline is being checked, so a held key can't run up penalties.
+pub fn Board.post(edit self, headline: Headline, now: Tick) {
+  require now < hours.closing
+
+  claim @town == old @town
+  claim if (old self).is_checking(headline, now) {
+    @notices == old @notices
+  } else {
+    @notices.last() is some(notice)
+      and @notices == old @notices + [notice]
+      and (notice.headline, notice.posted) == (headline, now)
+      and (notice.verdict.goodwill > 0) == is_first_and_early(old self, headline, now)
+  }
+
+  if @is_checking(headline, now) { return }
+  verdict = @judge(headline, now)
+  checked = min(now + checking_time, hours.closing)
+  @notices.push(Notice { headline, posted: now, checked, verdict })
+}
+
+fn Board.judge(self, headline: Headline, now: Tick) -> Verdict {
+  claim (result is :wrong) == not headline.is_true(@town, now)
+  claim (result.goodwill > 0) == is_first_and_early(self, headline, now)
+  claim if result.goodwill > 0 {
+    every notice in @notices { is_other_news(@town, notice, headline, now) }
+  }
+
+  if not headline.is_true(@town, now) { return :wrong }
+  broke = headline.broke_at(@town, now) else return :not_news
+  if @notices.any(notice => notice.headline == headline and notice.posted >= broke) {
+    return :repeated
+  }
+
+  headline.promptness(now - broke)
+}
+
+// What the verdicts that have come back by then add up to.
+pub fn Board.goodwill(self, time: Tick) -> Int {
+  @notices.sum(notice => if notice.checked <= time { notice.verdict.goodwill } else { 0 })
+}

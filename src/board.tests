@@ -1,0 +1,90 @@
+import ./hours { at }
+import ./town { Event }
+
+const eventful = Town {
+  events: [
+    Event { what: :rain, from: at(18, 10), until: at(18, 50) },
+    Event { what: :stoppage, from: at(18, 20), until: at(18, 45) },
+    Event { what: :called_off, from: at(19, 0), until: at(19, 22) },
+    Event { what: :rain, from: at(19, 40), until: at(20, 0) },
+    Event { what: :sale, from: at(20, 0), until: at(20, 30) },
+  ],
+}
+
+fn verdicts(posts: [(Headline, Tick)], town: Town = eventful) -> List<Verdict> {
+  var board = Board.new(town)
+  for (headline, time) in posts { board.post(headline, time) }
+  board.notices.map(notice => notice.verdict)
+}
+
+fn verdict(headline: Headline, time: Tick) -> Verdict { verdicts([(headline, time)])[0] }
+
+test "each headline is wrong just before its news, and a scoop just after" {
+  news: List<(Headline, Tick)> = [
+    (:raining, at(18, 10)),
+    (:dry_again, at(18, 50)),
+    (:trains_stopped, at(18, 20)),
+    (:trains_moving, at(18, 45)),
+    (:game_ended_early, at(19, 0)),
+    (:sale_on, at(20, 0)),
+  ]
+
+  for (headline, time) in news {
+    expect verdict(headline, time - 1) is :wrong and verdict(headline, time) is :scoop
+  }
+}
+
+test "the reward falls with time, which is counted from the end of the walk" {
+  expect verdict(:raining, at(18, 17)) is :scoop and verdict(:raining, at(18, 17) + 1) is :early
+  expect verdict(:raining, at(18, 22)) is :early and verdict(:raining, at(18, 22) + 1) is :in_time
+  expect verdict(:raining, at(18, 32)) is :in_time and verdict(:raining, at(18, 32) + 1) is :late
+  expect verdict(:game_ended_early, at(19, 11)) is :scoop
+}
+
+test "a change upstairs while a notice is being checked doesn't change its verdict" {
+  expect verdict(:raining, at(20, 0) - 1) is :in_time
+  expect verdict(:raining, at(20, 0)) is :wrong
+  expect verdict(:raining, at(19, 39)) is :wrong
+}
+
+test "the same news pays once, but a second shower is new" {
+  posts = [at(18, 12), at(18, 16), at(19, 42), at(19, 46)].map(time => (Headline.raining, time))
+  expect verdicts(posts) == [:scoop, :repeated, :scoop, :repeated]
+}
+
+test "posting the opposite in between doesn't make old news new" {
+  expect verdicts([(:raining, at(18, 11)), (:dry_again, at(18, 12)), (:raining, at(18, 16))])
+    == [:scoop, :wrong, :repeated]
+}
+
+test "showers that overlap or touch are one piece of news, in any order" {
+  second = Event { what: :rain, from: each(at(18, 15), at(18, 20)), until: at(18, 40) }
+  town = Town { events: [second, Event { what: :rain, from: at(18, 10), until: at(18, 20) }] }
+  expect verdicts([(:raining, at(18, 12)), (:raining, at(18, 21))], town) == [:scoop, :repeated]
+}
+
+test "jumping the gun doesn't spoil the real news" {
+  expect verdicts([(:raining, at(18, 8)), (:raining, at(18, 12))]) == [:wrong, :scoop]
+}
+
+test "what has been so all evening isn't news" {
+  expect verdict(:dry_again, hours.opening) is :not_news
+  expect verdicts([(:trains_moving, at(20, 0))], Town {}) == [:not_news]
+}
+
+test "a game that reaches full time didn't end early" {
+  town = Town { events: [Event { what: :full_time, from: at(20, 25), until: at(20, 47) }] }
+  expect verdicts([(:game_ended_early, at(20, 32))], town) == [:wrong]
+}
+
+test "a headline can't be posted again while it's being checked" {
+  expect verdicts([(:sale_on, at(18, 0)), (:sale_on, at(18, 4) - 1)]) == [:wrong]
+}
+
+test "goodwill counts a verdict once it's back, and all are back by closing" {
+  var board = Board.new(eventful)
+  board.post(:raining, at(18, 12))
+  board.post(:sale_on, hours.closing - 1)
+  times = [at(18, 16) - 1, at(18, 16), hours.closing - 1, hours.closing]
+  expect times.map(time => board.goodwill(time)) == [0, 3, 3, 1]
+}

@@ -1,0 +1,84 @@
+// What a notice can say, when that's true of the town, and what it's worth to say so.
+import ./hours { Tick, minute }
+import ./places { Place }
+import ./town { Town }
+
+// `source` is the nearest place that the news can come from.
+pub table Headline | title: Str         | source: Place {
+  raining          | "Raining"          | :park
+  dry_again        | "Dry again"        | :park
+  trains_stopped   | "Trains stopped"   | :station
+  trains_moving    | "Trains moving"    | :station
+  game_ended_early | "Game ended early" | :stadium
+  sale_on          | "Sale on"          | :store
+}
+
+pub table Verdict | goodwill: Int | title: Str {
+  scoop           | 3             | "a scoop!"
+  early           | 2             | "early"
+  in_time         | 1             | "just in time"
+  late            | 0             | "true, but late"
+  repeated        | 0             | "posted before"
+  not_news        | 0             | "true, not news"
+  wrong           | -2            | "wrong"
+}
+
+pub fn Headline.is_true(self, town: Town, time: Tick) -> Bool {
+  match self {
+    :raining => town.is_on(:rain, time)
+    :dry_again => not town.is_on(:rain, time)
+    :trains_stopped => town.is_on(:stoppage, time)
+    :trains_moving => not town.is_on(:stoppage, time)
+    :game_ended_early => town.has_begun(:called_off, time)
+    :sale_on => town.is_on(:sale, time)
+  }
+}
+
+// The headline became true at `broke`, while the kiosk was open, and has been true ever since.
+pub spec fn is_news_from(headline: Headline, town: Town, broke: Tick, now: Tick) -> Bool {
+  hours.opening < broke <= now
+    and not headline.is_true(town, broke - 1)
+    and every time in broke..=now { headline.is_true(town, time) }
+}
+
+// When a true headline became true, which is what tells one piece of news from another. Is none if
+// it has been true all evening.
+pub fn Headline.broke_at(self, town: Town, now: Tick) -> Tick? {
+  proved require @is_true(town, now)
+  claim if result is some(broke) { is_news_from(self, town, broke, now) }
+  claim if result is none {
+    every time in hours.opening..=now { @is_true(town, time) }
+  }
+
+  var broke = now
+  while broke > hours.opening {
+    invariant broke <= now and every time in broke..=now { @is_true(town, time) }
+
+    if not @is_true(town, broke - 1) { return broke }
+    broke -= 1
+  }
+
+  none
+}
+
+// Grades news that's `age` ticks old. The time that it took to walk here isn't held against it.
+pub fn Headline.promptness(self, age: Int) -> Verdict {
+  claim result is :scoop | :early | :in_time | :late
+  claim (result.goodwill > 0) == (age <= (@source.walk_minutes + 20) * minute)
+
+  walk = @source.walk_minutes * minute
+  if age <= walk + 5 * minute {
+    :scoop
+  } else if age <= walk + 10 * minute {
+    :early
+  } else if age <= walk + 20 * minute {
+    :in_time
+  } else {
+    :late
+  }
+}
+
+pub proof fn sooner_never_pays_less(headline: Headline, sooner: Int, later: Int) {
+  require sooner <= later
+  claim headline.promptness(sooner).goodwill >= headline.promptness(later).goodwill
+}
