@@ -9,8 +9,16 @@ pub const muted = Style { dim: true }
 pub const strong = Style { bold: true }
 pub const warm = Style { color: :yellow, bold: true }
 
+pub fn signed(number: Int) -> Text {
+  if number > 0 { "+{number}" } else { "{number}" }
+}
+
 pub fn put_centered(edit frame: Frame, column: Int, row: Int, text: Str, style: Style) {
   frame.put(column - tui.display_width(text) / 2, row, text, style)
+}
+
+pub fn put_right(edit frame: Frame, row: Int, text: Str, style: Style) {
+  frame.put(columns - 1 - tui.display_width(text), row, text, style)
 }
 
 // Lists keys and what they do along a row.

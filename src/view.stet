@@ -3,7 +3,10 @@ import extra/term_ui as ui
 import extra/tui { Frame }
 import ./app { App }
 import ./concourse
+import ./counter
 import ./hours
+import ./news { Headline }
+import ./schedule
 import ./stage
 
 // This runs again after every key or timer, so the state changes only inside a handler.
@@ -25,6 +28,10 @@ fn handle_events(edit app: App) {
   if ui.is_pressed(:char('q')) { ui.quit() }
   if ui.is_pressed(:char(' ')) { app.is_paused = not app.is_paused }
   if ui.is_pressed(:char('f')) { app.is_fast = not app.is_fast }
+  for headline in Headline.all {
+    if ui.is_pressed(:char(counter.key(headline))) { app.evening.post(headline) }
+  }
+
   if not app.is_paused and ui.every("tick", app.tick_period()) { app.evening.tick() }
 }
 
@@ -32,7 +39,8 @@ fn draw_centered(edit screen: Frame, app: App) {
   var frame = Frame.new((stage.columns, stage.rows))
   draw_header(edit frame, app)
   concourse.draw(edit frame, app.evening)
-  stage.put_keys(edit frame, 23, [("space", "pause"), ("f", "fast"), ("q", "quit")])
+  counter.draw(edit frame, app.evening)
+  draw_footer(edit frame)
 
   left = max(screen.columns - stage.columns, 0) / 2
   top = max(screen.rows - stage.rows, 0) / 2
@@ -45,4 +53,12 @@ fn draw_header(edit frame: Frame, app: App) {
     if app.is_paused { " paused" } else if app.is_fast { " fast" } else { "" },
     stage.warm,
   )
+  stage.put_right(edit frame, 0, "Goodwill {app.evening.goodwill()}", stage.strong)
+}
+
+fn draw_footer(edit frame: Frame) {
+  row = stage.rows - 1
+  stage.put_keys(edit frame, row, [("space", "pause"), ("f", "fast"), ("q", "quit")])
+  fixture = "Half-time {hours.text(schedule.half_time)}, full time {hours.text(schedule.full_time)}"
+  stage.put_right(edit frame, row, fixture, stage.plain)
 }

@@ -1,9 +1,21 @@
 // A Session runs the view with no terminal.
+import random
+import ./evening { Evening }
+import ./hours { at }
+import ./town { Event, Town }
+
 type Player { app: App, session: ui.Session = ui.Session.new((80, 24)) }
 
 fn Player.new() -> Player {
   var player = Player { app: App.new(1) }
   _ = player.screen()
+  player
+}
+
+// A player whose evening has just these events.
+fn Player.during(events: [Event]) -> Player {
+  var player = Player.new(), rng = random.new(1)
+  player.app.evening = Evening.new(Town { events }, edit rng)
   player
 }
 
@@ -46,6 +58,38 @@ test "the clock runs, unless it's paused" {
   expect player.wait(2).contains("18:02 paused")
   _ = player.press(" f")
   expect player.wait(1).contains("18:03 fast") and player.app.tick_period() == 40ms
+}
+
+const shower = Event { what: :rain, from: at(18, 5), until: at(18, 20) }
+
+test "no umbrella is on the floor until someone has had time to walk from the rain" {
+  var player = Player.during([shower])
+  for _ in 0..6 { expect not player.wait(1).contains("☂") }
+  expect player.wait(6).contains("☂")
+}
+
+test "a verdict comes back four minutes later, and is for the time of posting" {
+  var player = Player.during([shower])
+  _ = player.wait(18)
+  expect player.press("r").contains("Raining          18:18 being checked")
+  waiting = player.wait(3)
+  expect waiting.contains("being checked") and waiting.contains("Goodwill 0")
+  checked = player.wait(1)
+  expect checked.contains("18:18 just in time +1") and checked.contains("Goodwill 1")
+}
+
+test "holding a key down posts one notice" {
+  var player = Player.during([])
+  _ = player.press("ssssssss")
+  screen = player.wait(4)
+  expect screen.contains("18:00 wrong -2") and screen.contains("Goodwill -2")
+}
+
+test "each headline has its own key" {
+  var player = Player.new()
+  _ = player.press("rdtmgs")
+  expect player.app.evening.notices().map(notice => notice.headline)
+    == [:raining, :dry_again, :trains_stopped, :trains_moving, :game_ended_early, :sale_on]
 }
 
 test "the town waits while the terminal is too small" {
