@@ -1,12 +1,21 @@
 // Draws what the player has at hand behind the counter, below the concourse.
 import extra/tui { Frame, Style }
+import ./crowd { Clue, Passerby }
 import ./evening { Evening }
+import ./figures
 import ./hours
 import ./news { Headline, Verdict }
+import ./places { Place }
 import ./stage
 
 const top_row = 13
 const notices_column = 37
+const legend_row = 22
+
+// The tally is a strip of cells for each stairway, which covers the last ten minutes.
+const tally_column = 9
+const tally_cells = 24
+const ticks_per_cell = 5
 
 pub table key(headline: Headline) -> Char {
   :raining          => 'r'
@@ -19,7 +28,45 @@ pub table key(headline: Headline) -> Char {
 
 pub fn draw(edit frame: Frame, evening: Evening) {
   frame.put(0, top_row, "─".repeat(stage.columns), stage.muted)
+  draw_tally(edit frame, evening)
   draw_notices(edit frame, evening)
+  draw_legend(edit frame)
+}
+
+// Shows what came down each stairway and when. To see where it went, the player has to watch.
+fn draw_tally(edit frame: Frame, evening: Evening) {
+  frame.put(0, top_row, " Down the stairs, last 10 min ", stage.strong)
+  first_cell = evening.now / ticks_per_cell - tally_cells + 1
+  people = evening.passersby(first_cell * ticks_per_cell - 1)
+  for index, place in Place.all {
+    row = top_row + 1 + index
+    frame.put(1, row, place.title, stage.plain)
+    frame.put(tally_column + tally_cells, row, "│", stage.muted)
+    for offset in 0..tally_cells {
+      cell = first_cell + offset
+      arrivals =
+        people.filter(person => person.from == place and person.arrival / ticks_per_cell == cell)
+      (text, style) = tally_mark(arrivals, cell)
+      frame.put(tally_column + offset, row, text, style)
+    }
+  }
+}
+
+// A cell has room for one clue, so neighboring cells take turns when there are several.
+fn tally_mark(arrivals: [Passerby], cell: Int) -> (Text, Style) {
+  if arrivals.is_empty() { return (" ", stage.plain) }
+  clues = arrivals.flat_map(person => person.clues)
+  if clues.is_empty() { return ("·", stage.plain) }
+  clue = clues[cell % clues.size]
+  (figures.mark(clue), figures.style(clue))
+}
+
+fn draw_legend(edit frame: Frame) {
+  frame.put(1, legend_row, "", stage.plain)
+  for clue in Clue.all {
+    frame.append(figures.mark(clue), figures.style(clue))
+    frame.append(" {clue.name.replace("_", " ")}  ", stage.muted)
+  }
 }
 
 // Each headline has a row, with its key and what became of it the last time that it was posted.

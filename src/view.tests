@@ -60,12 +60,27 @@ test "the clock runs, unless it's paused" {
   expect player.wait(1).contains("18:03 fast") and player.app.tick_period() == 40ms
 }
 
+fn above_legend(screen: Str) -> Text { screen.lines()[..22].join("\n") }
+
 const shower = Event { what: :rain, from: at(18, 5), until: at(18, 20) }
 
 test "no umbrella is on the floor until someone has had time to walk from the rain" {
   var player = Player.during([shower])
-  for _ in 0..6 { expect not player.wait(1).contains("☂") }
-  expect player.wait(6).contains("☂")
+  for _ in 0..6 { expect not above_legend(player.wait(1)).contains("☂") }
+  expect above_legend(player.wait(6)).contains("☂")
+}
+
+test "the tally shows which stairway a clue came down, for ten minutes" {
+  var player = Player.during([Event { what: :flea_market, from: at(18, 0), until: at(18, 10) }])
+  tally = player.wait(12).lines()[14..20].filter(line => line.contains("$")).map(line => copy line)
+  expect tally.size == 1 and tally[0].starts_with(" Park")
+  expect not above_legend(player.wait(11)).contains("$")
+}
+
+test "the legend names every clue" {
+  var player = Player.new()
+  expect player.screen()
+    .contains("☂ wet umbrella  † rolled umbrella  § scarf  $ bag  ■ suitcase  » running")
 }
 
 test "a verdict comes back four minutes later, and is for the time of posting" {
