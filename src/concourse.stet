@@ -2,8 +2,8 @@
 import extra/tui { Frame, Style }
 import ./evening { Evening }
 import ./figures
-import ./floor { kiosk_column, north_row, south_row }
-import ./places { Place, Wall }
+import ./floor { north_row, south_row }
+import ./places { Place, Wall, kiosk_column }
 import ./stage
 
 const shops: [(Wall, Int, Str)] = [

@@ -1,7 +1,8 @@
 // Everyone who comes down the stairs in an evening, and the marks that the town has left on them.
 import random { Rng }
 import ./hours { Tick, minute }
-import ./places { Place }
+import ./places { Place, kiosk_column }
+import ./regulars { Regular, Remark }
 import ./schedule
 import ./town { Happening, Town }
 
@@ -14,6 +15,8 @@ pub data Passerby {
   // When they reach the foot of the stairs.
   arrival: Tick,
   clues: List<Clue>,
+  // They keep it to themselves unless the kiosk has won them as a regular.
+  remark: Remark? = none,
 }
 
 // Why people leave a place, and how many do in an hour. With no `to`, they may be going anywhere.
@@ -67,6 +70,9 @@ spec fn could_cause(what: Happening, clue: Clue) -> Bool {
 pub spec fn is_honest(person: Passerby, town: Town) -> Bool {
   person.arrival >= person.set_off + person.from.walk_minutes * minute
     and every clue in person.clues { is_explained(clue, town, person.from, person.set_off) }
+    and if person.remark is some(remark) {
+      person.from == remark.by.haunt and town.shows(remark.about, person.from, person.set_off)
+    }
 }
 
 // The people are private, so that the only way to see one is to wait for them.
@@ -82,6 +88,12 @@ pub fn Crowd.new(town: Town, edit rng: Rng) -> Crowd {
     invariant every person in people { is_honest(person, town) }
 
     people += departures(town, time, edit rng)
+  }
+
+  for regular in Regular.all {
+    invariant every person in people { is_honest(person, town) }
+
+    people += visits(town, regular, edit rng)
   }
 
   Crowd { town, people: people.sorted_by(person => person.arrival) }
@@ -118,6 +130,39 @@ fn departures(town: Town, time: Tick, edit rng: Rng) -> List<Passerby> {
   people
 }
 
+// A customer often comes down soon after something happens at their haunt, unless they're still on
+// their way back from the last visit.
+fn visits(town: Town, customer: Regular, edit rng: Rng) -> List<Passerby> {
+  claim every person in result { is_honest(person, town) }
+
+  from = customer.haunt
+  var people = List<Passerby>(), back_at = schedule.start
+  for event in town.events {
+    invariant every person in people { is_honest(person, town) }
+
+    time = max(event.from + rng.between(0, 3 * minute), back_at)
+    is_witness = event.is_on(time) and event.what.is_seen_from(from)
+    if is_witness and regulars.is_worth_a_remark(event.what) and rng.chance(0.8) {
+      var person = set_off(town, time, from, beyond_the_kiosk(from, edit rng), [], edit rng)
+      person.remark = Remark {
+        by: customer,
+        about: event.what,
+        wording: rng.below(regulars.wording_count),
+      }
+
+      back_at = person.arrival + 8 * minute
+      people.push(person)
+    }
+  }
+
+  people
+}
+
+fn beyond_the_kiosk(from: Place, edit rng: Rng) -> Place {
+  far_side = Place.all.filter(to => (to.column < kiosk_column) != (from.column < kiosk_column))
+  rng.choice(far_side) else panic("there are stairways on both sides")
+}
+
 fn is_due(hourly: Int, edit rng: Rng) -> Bool { rng.below(hours.hour) < hourly }
 
 fn anywhere_but(place: Place, edit rng: Rng) -> Place {
@@ -133,7 +178,7 @@ fn set_off(
   edit rng: Rng,
 ) -> Passerby {
   proved require every clue in clues { is_explained(clue, town, from, time) }
-  claim is_honest(result, town)
+  claim is_honest(result, town) and (result.from, result.set_off) == (from, time)
 
   dawdling = if clues.has(:running) { 0 } else { rng.between(0, minute) }
   arrival = time + from.walk_minutes * minute + dawdling

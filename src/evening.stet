@@ -2,8 +2,10 @@
 import random { Rng }
 import ./board { Board, Notice }
 import ./crowd { Crowd, Passerby }
+import ./floor
 import ./hours { Tick }
 import ./news { Headline }
+import ./regulars { Regular, Remark }
 import ./town { Town }
 
 pub type Evening { pub readonly now: Tick, crowd: Crowd, board: Board }
@@ -40,4 +42,42 @@ pub fn Evening.post(edit self, headline: Headline) {
 
 pub fn Evening.notices(self) -> [Notice] { @board.notices }
 
-pub fn Evening.goodwill(self) -> Int { @board.goodwill(@now) }
+pub fn Evening.goodwill(self) -> Int { @goodwill_at(@now) }
+
+pub fn Evening.goodwill_at(self, time: Tick) -> Int { @board.goodwill(time) }
+
+pub fn Evening.is_regular(self, customer: Regular, time: Tick) -> Bool {
+  @goodwill_at(time) >= customer.goodwill
+}
+
+pub data Heard { remark: Remark, at: Tick }
+
+// The remarks that have been dropped at the kiosk so far.
+pub fn Evening.remarks(self) -> List<Heard> {
+  claim every heard in result {
+    heard.at <= @now
+      and @is_regular(heard.remark.by, heard.at)
+      and was_witnessed(heard, @crowd.town)
+  }
+
+  var remarks = List<Heard>()
+  for person in @passersby(0) {
+    remark = person.remark else continue
+    at = floor.reaches_kiosk(person)
+    if hours.opening <= at <= @now and @is_regular(remark.by, at) {
+      remarks.push(Heard { remark, at })
+    }
+  }
+
+  remarks
+}
+
+// What it's about began at least the speaker's walk before it was heard, where they could see it.
+spec fn was_witnessed(heard: Heard, town: Town) -> Bool {
+  haunt = heard.remark.by.haunt
+  any event in town.events {
+    event.what == heard.remark.about
+      and event.what.is_seen_from(haunt)
+      and event.from + haunt.walk_minutes * hours.minute <= heard.at
+  }
+}

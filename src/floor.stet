@@ -2,11 +2,10 @@
 // and leave by another stairway.
 import ./crowd { Passerby }
 import ./hours { Tick }
-import ./places { Place, Wall }
+import ./places { Place, kiosk_column }
 
 pub const north_row = 2
 pub const south_row = 11
-pub const kiosk_column = 40
 
 // Nobody takes longer than this to cross.
 pub const longest_crossing = 8 * hours.minute
@@ -16,6 +15,8 @@ const steps_per_row = 2
 
 // Where someone's feet are. Their head is on the row above.
 pub data Spot { column: Int, row: Int }
+
+const kiosk_front = Spot { column: kiosk_column, row: south_row - 2 }
 
 pub fn is_eastbound(person: Passerby) -> Bool { person.from.column < person.to.column }
 
@@ -38,12 +39,21 @@ pub fn spot(person: Passerby, now: Tick) -> Spot? {
   none
 }
 
+// When someone with a remark is in front of the kiosk.
+pub fn reaches_kiosk(person: Passerby) -> Tick {
+  claim result >= person.arrival
+
+  person.arrival + distance(doorway(person.from), kiosk_front)
+}
+
 fn doorway(place: Place) -> Spot {
   Spot { column: place.column, row: if place.wall is :north { north_row + 1 } else { south_row } }
 }
 
 // The two directions keep to their own sides, so that a stream of people is easy to read.
+// Anyone with something to say walks along the front of the kiosk.
 fn lane(person: Passerby) -> Int {
+  if person.remark is not none { return kiosk_front.row }
   first = if is_eastbound(person) { north_row + 2 } else { north_row + 5 }
   first + person.set_off % 3
 }

@@ -1,3 +1,6 @@
+import random
+import ./schedule
+
 fn path(person: Passerby) -> List<Spot> {
   var spots = List<Spot>()
   while spot(person, person.arrival + spots.size) is some(next) { spots.push(next) }
@@ -22,4 +25,16 @@ test "a runner crosses in half the time" {
   walker = Passerby { from: :station, to: :buses, set_off: 0, arrival: 0, clues: [] }
   expect path(walker).size == 73
   expect path(Passerby { ..walker, clues: [:running] }).size == 37
+}
+
+test "a customer is in front of the kiosk when they make their remark" (seed: Int) {
+  var rng = random.new(seed)
+  town = schedule.plan(edit rng, 6)
+  people = crowd.Crowd.new(town, edit rng).arrivals(0, hours.closing)
+  customers = people.filter(person => person.remark is not none)
+  expect not customers.is_empty()
+  for person in customers {
+    expect spot(person, reaches_kiosk(person)) == Spot { column: 40, row: 9 }
+    expect path(person).size <= longest_crossing
+  }
 }

@@ -2,6 +2,8 @@
 
 pub type Wall = north | south
 
+pub const kiosk_column = 40
+
 // `walk_minutes` is the least time that anyone takes from the place to the foot of its stairway.
 // `column` is where along the wall that stairway is.
 pub table Place | title: Str | walk_minutes: Int | is_outdoors: Bool | wall: Wall | column: Int {

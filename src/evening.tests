@@ -1,0 +1,49 @@
+import ./hours { at }
+import ./town { Event }
+
+// A sale to win a first regular with, and then plenty for her to see in the park.
+const busy_town = Town {
+  events: [
+    Event { what: :fountain_show, from: at(18, 0), until: at(18, 12) },
+    Event { what: :sale, from: at(18, 30), until: at(18, 50) },
+    Event { what: :flea_market, from: at(19, 0), until: at(19, 12) },
+    Event { what: :stoppage, from: at(19, 10), until: at(19, 40) },
+    Event { what: :rain, from: at(20, 0), until: at(20, 30) },
+  ],
+}
+
+fn played(posts: [(Headline, Tick)]) -> Evening {
+  var rng = random.new(1)
+  var evening = Evening.new(busy_town, edit rng)
+  while not evening.is_over() {
+    for (headline, time) in posts {
+      if time == evening.now { evening.post(headline) }
+    }
+
+    evening.tick()
+  }
+
+  evening
+}
+
+fn topics(evening: Evening) -> List<(Regular, Text)> {
+  evening.remarks().map(heard => (heard.remark.by, copy heard.remark.about.name))
+}
+
+test "strangers say nothing" { expect topics(played([])).is_empty() }
+
+test "a regular speaks of her own haunt, from when she's won" {
+  expect topics(played([(:sale_on, at(18, 33))])) == [(:ito, "flea_market"), (:ito, "rain")]
+}
+
+test "a regular who is lost says no more, but what she said stays said" {
+  evening = played([(:sale_on, at(18, 33)), (:sale_on, at(19, 30))])
+  expect topics(evening) == [(:ito, "flea_market")]
+}
+
+test "at closing the clock stops, and nothing more can be posted" {
+  var evening = played([])
+  evening.tick()
+  evening.post(:dry_again)
+  expect evening.now == hours.closing and evening.notices().is_empty()
+}

@@ -1,0 +1,54 @@
+// The customers who can be won, and what they say.
+import ./places { Place }
+import ./town { Happening }
+
+// Each is a regular for as long as the kiosk has that much goodwill, and comes from their `haunt`.
+pub table Regular | title: Str | haunt: Place | goodwill: Int {
+  ito             | "Mrs. Ito" | :park        | 3
+  osei            | "Mr. Osei" | :station     | 8
+  dot             | "Dot"      | :stadium     | 15
+  marisol         | "Marisol"  | :store       | 24
+  wendell         | "Wendell"  | :buses       | 35
+  priya           | "Priya"    | :offices     | 48
+  old_tom         | "Old Tom"  | :park        | 63
+  noor            | "Noor"     | :station     | 80
+}
+
+pub fn won_by(goodwill: Int) -> List<Regular> {
+  Regular.all.filter(regular => regular.goodwill <= goodwill)
+}
+
+// What someone saw as they set off. `wording` picks among the ways to say it.
+pub data Remark { by: Regular, about: Happening, wording: Size }
+
+pub const wording_count = 2
+
+pub fn Remark.text(self) -> Text {
+  ways = wordings(@about) else panic("nobody remarks on that")
+  ways[@wording]
+}
+
+pub fn is_worth_a_remark(what: Happening) -> Bool { wordings(what) is not none }
+
+table wordings(what: Happening) -> [Str; wording_count]? {
+  :clouds                => ["Dry so far, but I don't like that sky.", "Black clouds. Not a drop yet, mind."]
+  :rain                  => ["It's bucketing down up there.", "Real rain. My socks can vouch for it."]
+  :clearing              => ["The rain's let up at last.", "It's stopped raining. There's a rainbow!"]
+  :fountain_show         => ["That fountain's soaking the whole park.", "Fountain show's on. Mind the spray."]
+  :late_train            => ["A late train just got in. What a scramble!", "Train's in late. They'll miss their bus."]
+  :stoppage              => ["Not a thing moving on the tracks.", "Every train on the board says CANCELED."]
+  :first_train           => ["A train! They're running again.", "The line's open. First one just pulled in."]
+  :recall                => ["They say the trains are back on.", "Trains are going again. The queue bolted."]
+  :late_bus              => ["Bus came in late, so they're all running.", "A late bus, that's all that rush is."]
+  :long_meeting          => ["A meeting overran. Watch them sprint.", "The boss kept the whole floor late."]
+  :half_time             => ["Half-time. They're only after pies.", "It's the interval. They'll be wanting tea."]
+  :rout                  => ["Four-nil down, but they're still playing.", "A few have given up. The game goes on."]
+  :called_off            => ["That's it, the game's been called off!", "The referee's sent everyone home early."]
+  :full_time             => ["Full time, right on the dot.", "They played it to the final whistle."]
+  :sale                  => ["Half price on everything at the store!", "There's a sale on. Bring your elbows."]
+  :flea_market           => ["Flea market in the park. Lovely junk.", "Those bags are from the stalls in the park."]
+  :train or :fans_arrive => none
+}
+
+expect won_by(2).is_empty() and won_by(8) == [:ito, :osei]
+expect Regular.all.map(regular => regular.goodwill).is_sorted()
