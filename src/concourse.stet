@@ -43,6 +43,13 @@ fn draw_crowd(edit frame: Frame, evening: Evening) {
   for person in people.sorted_by(person => person.clues.size) {
     if floor.spot(person, now) is some(spot) { figures.draw(edit frame, person, spot, now) }
   }
+
+  for person in people {
+    remark = person.remark else continue
+    if evening.is_regular(remark.by, now) and floor.spot(person, now) is some(spot) {
+      figures.draw_name(edit frame, remark.by.title, spot)
+    }
+  }
 }
 
 fn draw_stairway(edit frame: Frame, place: Place) {

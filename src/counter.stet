@@ -95,5 +95,5 @@ fn verdict_text(verdict: Verdict) -> Text {
 
 fn verdict_style(verdict: Verdict) -> Style {
   if verdict.goodwill == 0 { return stage.plain }
-  Style { color: if verdict.goodwill > 0 { :green } else { :red }, bold: true }
+  if verdict.goodwill > 0 { stage.good } else { stage.bad }
 }

@@ -130,7 +130,7 @@ fn departures(town: Town, time: Tick, edit rng: Rng) -> List<Passerby> {
   people
 }
 
-// A customer often comes down soon after something happens at their haunt, unless they're still on
+// A customer comes down soon after something happens at their haunt, unless they're still on
 // their way back from the last visit.
 fn visits(town: Town, customer: Regular, edit rng: Rng) -> List<Passerby> {
   claim every person in result { is_honest(person, town) }
@@ -142,7 +142,10 @@ fn visits(town: Town, customer: Regular, edit rng: Rng) -> List<Passerby> {
 
     time = max(event.from + rng.between(0, 3 * minute), back_at)
     is_witness = event.is_on(time) and event.what.is_seen_from(from)
-    if is_witness and regulars.is_worth_a_remark(event.what) and rng.chance(0.8) {
+
+    // Most of them see the weather, and they'd drown each other out if they all came to say so.
+    bothers = event.what.scene is not :outdoors or rng.chance(0.6)
+    if is_witness and bothers and regulars.is_worth_a_remark(event.what) {
       var person = set_off(town, time, from, beyond_the_kiosk(from, edit rng), [], edit rng)
       person.remark = Remark {
         by: customer,

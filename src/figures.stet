@@ -54,6 +54,14 @@ pub fn draw(edit frame: Frame, person: Passerby, spot: Spot, now: Tick) {
   }
 }
 
+// Picks a regular out from the crowd.
+pub fn draw_name(edit frame: Frame, name: Str, spot: Spot) {
+  frame.put(spot.column, spot.row - 1, "☺", stage.warm)
+  if spot.row - 2 > floor.north_row {
+    stage.put_centered(edit frame, spot.column, spot.row - 2, name, stage.warm)
+  }
+}
+
 test "a figure carries its clues, and faces the way that it's going" {
   clues: List<Clue> = [:suitcase, :running, :wet_umbrella]
   east = Passerby { from: :station, to: :buses, set_off: 0, arrival: 0, clues }

@@ -8,6 +8,8 @@ pub const plain = Style {}
 pub const muted = Style { dim: true }
 pub const strong = Style { bold: true }
 pub const warm = Style { color: :yellow, bold: true }
+pub const good = Style { color: :green, bold: true }
+pub const bad = Style { color: :red, bold: true }
 
 pub fn signed(number: Int) -> Text {
   if number > 0 { "+{number}" } else { "{number}" }

@@ -7,7 +7,9 @@ import ./counter
 import ./hours
 import ./news { Headline }
 import ./schedule
+import ./regulars { Regular }
 import ./stage
+import ./talk
 
 // This runs again after every key or timer, so the state changes only inside a handler.
 pub fn show(edit app: App) {
@@ -40,6 +42,7 @@ fn draw_centered(edit screen: Frame, app: App) {
   draw_header(edit frame, app)
   concourse.draw(edit frame, app.evening)
   counter.draw(edit frame, app.evening)
+  talk.draw(edit frame, app.evening)
   draw_footer(edit frame)
 
   left = max(screen.columns - stage.columns, 0) / 2
@@ -53,7 +56,13 @@ fn draw_header(edit frame: Frame, app: App) {
     if app.is_paused { " paused" } else if app.is_fast { " fast" } else { "" },
     stage.warm,
   )
-  stage.put_right(edit frame, 0, "Goodwill {app.evening.goodwill()}", stage.strong)
+  stage.put_right(edit frame, 0, standing(app.evening.goodwill()), stage.strong)
+}
+
+fn standing(goodwill: Int) -> Text {
+  count = regulars.won_by(goodwill).size
+  next = if Regular.all.get(count) is some(customer) { ", next at {customer.goodwill}" } else { "" }
+  "Goodwill {goodwill}   Regulars {count}/{Regular.all.size}{next}"
 }
 
 fn draw_footer(edit frame: Frame) {

@@ -93,6 +93,25 @@ test "a verdict comes back four minutes later, and is for the time of posting" {
   expect checked.contains("18:18 just in time +1") and checked.contains("Goodwill 1")
 }
 
+test "an early notice wins a regular, who walks by and says what she saw" {
+  var player = Player.during([
+    Event { what: :sale, from: at(18, 0) + 1, until: at(18, 30) },
+    Event { what: :flea_market, from: at(18, 8), until: at(18, 20) },
+  ])
+  expect player.wait(3).contains("Regulars 0/8, next at 3")
+  _ = player.press("s")
+  won = player.wait(4)
+  expect won.contains("18:07 Mrs. Ito, who comes from the Park, is now a regular.")
+  expect won.contains("Regulars 1/8, next at 8")
+
+  screens = List.filled_by(12, _ => player.wait(1))
+  expect screens.any(screen => screen.contains("☺"))
+  expect screens[11].contains("Mrs. Ito (Park): “")
+
+  _ = player.press("r")
+  expect player.wait(4).contains("Mrs. Ito no longer trusts your notices.")
+}
+
 test "holding a key down posts one notice" {
   var player = Player.during([])
   _ = player.press("ssssssss")
