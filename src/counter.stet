@@ -88,12 +88,12 @@ fn draw_notices(edit frame: Frame, evening: Evening) {
   }
 }
 
-fn verdict_text(verdict: Verdict) -> Text {
+pub fn verdict_text(verdict: Verdict) -> Text {
   if verdict.goodwill == 0 { return verdict.title }
   "{verdict.title} {stage.signed(verdict.goodwill)}"
 }
 
-fn verdict_style(verdict: Verdict) -> Style {
+pub fn verdict_style(verdict: Verdict) -> Style {
   if verdict.goodwill == 0 { return stage.plain }
   if verdict.goodwill > 0 { stage.good } else { stage.bad }
 }

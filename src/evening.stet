@@ -18,6 +18,11 @@ pub fn Evening.new(town: Town, edit rng: Rng) -> Evening {
 
 pub fn Evening.is_over(self) -> Bool { @now >= hours.closing }
 
+// The town stays hidden until closing.
+pub fn Evening.revealed_town(self) -> Town? {
+  if @is_over() { @board.town } else { none }
+}
+
 pub fn Evening.tick(edit self) {
   if not @is_over() { @now += 1 }
 }

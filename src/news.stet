@@ -61,6 +61,22 @@ pub fn Headline.broke_at(self, town: Town, now: Tick) -> Tick? {
   none
 }
 
+pub data News { headline: Headline, broke: Tick }
+
+// All that there was to report in an evening, in order.
+pub fn all_in(town: Town) -> List<News> {
+  var found = List<News>()
+  for time in hours.opening + 1..hours.closing {
+    for headline in Headline.all {
+      if headline.is_true(town, time) and not headline.is_true(town, time - 1) {
+        found.push(News { headline, broke: time })
+      }
+    }
+  }
+
+  found
+}
+
 // Grades news that's `age` ticks old. The time that it took to walk here isn't held against it.
 pub fn Headline.promptness(self, age: Int) -> Verdict {
   claim result is :scoop | :early | :in_time | :late

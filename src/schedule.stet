@@ -16,7 +16,7 @@ const train_interval = 10 * minute
 type Story = rain | stoppage | sale
 
 // Things that aren't news, but whose clues look like it.
-const red_herrings: List<Happening> = [
+pub const red_herrings: List<Happening> = [
   :clouds,
   :fountain_show,
   :late_train,

@@ -6,6 +6,7 @@ import ./concourse
 import ./counter
 import ./hours
 import ./news { Headline }
+import ./report
 import ./schedule
 import ./regulars { Regular }
 import ./stage
@@ -28,6 +29,7 @@ pub fn show(edit app: App) {
 
 fn handle_events(edit app: App) {
   if ui.is_pressed(:char('q')) { ui.quit() }
+  if app.evening.is_over() { return }
   if ui.is_pressed(:char(' ')) { app.is_paused = not app.is_paused }
   if ui.is_pressed(:char('f')) { app.is_fast = not app.is_fast }
   for headline in Headline.all {
@@ -40,10 +42,14 @@ fn handle_events(edit app: App) {
 fn draw_centered(edit screen: Frame, app: App) {
   var frame = Frame.new((stage.columns, stage.rows))
   draw_header(edit frame, app)
-  concourse.draw(edit frame, app.evening)
-  counter.draw(edit frame, app.evening)
-  talk.draw(edit frame, app.evening)
-  draw_footer(edit frame)
+  if app.evening.revealed_town() is some(town) {
+    report.draw(edit frame, town, app.evening.notices())
+  } else {
+    concourse.draw(edit frame, app.evening)
+    counter.draw(edit frame, app.evening)
+    talk.draw(edit frame, app.evening)
+    draw_footer(edit frame)
+  }
 
   left = max(screen.columns - stage.columns, 0) / 2
   top = max(screen.rows - stage.rows, 0) / 2

@@ -112,6 +112,13 @@ test "an early notice wins a regular, who walks by and says what she saw" {
   expect player.wait(4).contains("Mrs. Ito no longer trusts your notices.")
 }
 
+test "the town is revealed at closing, and not before" {
+  var player = Player.during([shower])
+  while player.app.evening.now < at(20, 59) { player.app.evening.tick() }
+  expect not player.screen().contains("18:05")
+  expect player.wait(1).contains("18:05  Raining             missed")
+}
+
 test "holding a key down posts one notice" {
   var player = Player.during([])
   _ = player.press("ssssssss")

@@ -1,0 +1,44 @@
+import random
+import ./board { Board }
+import ./hours { at }
+import ./town { Event }
+
+fn text_of(board: Board) -> Text {
+  var frame = Frame.new((stage.columns, stage.rows))
+  draw(edit frame, board.town, board.notices)
+  frame.text()
+}
+
+test "the report sets each piece of news beside the notice that broke it" {
+  var board = Board.new(Town {
+    events: [
+      Event { what: :fountain_show, from: at(18, 5), until: at(18, 17) },
+      Event { what: :clouds, from: at(18, 25), until: at(18, 30) },
+      Event { what: :rain, from: at(18, 30), until: at(19, 0) },
+      Event { what: :rain, from: at(20, 0), until: at(20, 30) },
+    ],
+  })
+
+  board.post(:raining, at(18, 9))
+  board.post(:dry_again, at(19, 9))
+  board.post(:raining, at(20, 3))
+  board.post(:raining, at(20, 9))
+
+  lines = text_of(board).lines().map(line => copy line.trim())
+  expect lines[3] == "Raining          ···✗······▒▒▒▒▒▒▒▒▒▒···✓················▒✓▒✓▒▒▒▒▒▒··········"
+  expect lines[8..15] == [
+    "18:30  Raining             missed",
+    "19:00  Dry again           posted 9 min later    early +2",
+    "20:00  Raining             posted 3 min later    a scoop! +3",
+    "20:30  Dry again           missed",
+    "",
+    "False leads: the fountain show at 18:05",
+    "Wrong notices: 1, for -2 goodwill",
+  ]
+}
+
+test "the busiest report leaves the last row for the keys" (seed: Int) {
+  var rng = random.new(seed)
+  lines = text_of(Board.new(schedule.plan(edit rng, 7))).lines().map(line => copy line)
+  expect lines[..stage.rows - 1].any(line => line.contains("Wrong notices: none"))
+}
