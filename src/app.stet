@@ -1,17 +1,23 @@
 // The state of the interface, and what the player can do to it.
-import random
-import ./evening { Evening }
-import ./schedule
+import ./week { Week }
 
-pub data App { evening: Evening, is_paused: Bool = false, is_fast: Bool = false }
-
-pub fn App.new(seed: Int) -> App {
-  var rng = random.new(seed)
-  town = schedule.plan(edit rng, 3)
-  App { evening: Evening.new(town, edit rng) }
+pub data App {
+  week: Week,
+  is_paused: Bool = false,
+  is_fast: Bool = false,
+  // The player has read the last evening's report.
+  is_finished: Bool = false,
 }
+
+pub fn App.new(seed: Int) -> App { App { week: Week.new(seed) } }
 
 // How much real time one of the town's ticks takes.
 pub fn App.tick_period(self) -> Duration {
   if @is_fast { 40ms } else { 150ms }
+}
+
+pub fn App.leave_report(edit self) {
+  @is_finished = @week.tomorrow() is none
+  @is_fast = false
+  @week.open_tomorrow()
 }

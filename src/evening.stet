@@ -8,12 +8,17 @@ import ./news { Headline }
 import ./regulars { Regular, Remark }
 import ./town { Town }
 
-pub type Evening { pub readonly now: Tick, crowd: Crowd, board: Board }
+pub type Evening { pub readonly now: Tick, opening_goodwill: Int, crowd: Crowd, board: Board }
   // Notices are judged against the same town that the clues come from.
   claim @crowd.town == @board.town
 
-pub fn Evening.new(town: Town, edit rng: Rng) -> Evening {
-  Evening { now: hours.opening, crowd: Crowd.new(town, edit rng), board: Board.new(town) }
+pub fn Evening.new(town: Town, edit rng: Rng, opening_goodwill: Int = 0) -> Evening {
+  Evening {
+    now: hours.opening,
+    opening_goodwill,
+    crowd: Crowd.new(town, edit rng),
+    board: Board.new(town),
+  }
 }
 
 pub fn Evening.is_over(self) -> Bool { @now >= hours.closing }
@@ -49,7 +54,7 @@ pub fn Evening.notices(self) -> [Notice] { @board.notices }
 
 pub fn Evening.goodwill(self) -> Int { @goodwill_at(@now) }
 
-pub fn Evening.goodwill_at(self, time: Tick) -> Int { @board.goodwill(time) }
+pub fn Evening.goodwill_at(self, time: Tick) -> Int { @opening_goodwill + @board.goodwill(time) }
 
 pub fn Evening.is_regular(self, customer: Regular, time: Tick) -> Bool {
   @goodwill_at(time) >= customer.goodwill

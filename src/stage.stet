@@ -23,9 +23,9 @@ pub fn put_right(edit frame: Frame, row: Int, text: Str, style: Style) {
   frame.put(columns - 1 - tui.display_width(text), row, text, style)
 }
 
-// Lists keys and what they do along a row.
-pub fn put_keys(edit frame: Frame, row: Int, keys: [(Str, Str)]) {
-  frame.put(1, row, "", plain)
+// Lists keys and what they do along the last row.
+pub fn put_keys(edit frame: Frame, keys: [(Str, Str)]) {
+  frame.put(1, rows - 1, "", plain)
   for (key, action) in keys {
     frame.append(key, warm)
     frame.append(" {action}  ", plain)

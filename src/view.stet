@@ -4,6 +4,7 @@ import extra/tui { Frame }
 import ./app { App }
 import ./concourse
 import ./counter
+import ./farewell
 import ./hours
 import ./news { Headline }
 import ./report
@@ -29,40 +30,60 @@ pub fn show(edit app: App) {
 
 fn handle_events(edit app: App) {
   if ui.is_pressed(:char('q')) { ui.quit() }
-  if app.evening.is_over() { return }
+  if not app.week.evening.is_over() {
+    keep_kiosk(edit app)
+  } else if ui.is_pressed(:enter) {
+    app.leave_report()
+  }
+}
+
+fn keep_kiosk(edit app: App) {
   if ui.is_pressed(:char(' ')) { app.is_paused = not app.is_paused }
   if ui.is_pressed(:char('f')) { app.is_fast = not app.is_fast }
   for headline in Headline.all {
-    if ui.is_pressed(:char(counter.key(headline))) { app.evening.post(headline) }
+    if ui.is_pressed(:char(counter.key(headline))) { app.week.evening.post(headline) }
   }
 
-  if not app.is_paused and ui.every("tick", app.tick_period()) { app.evening.tick() }
+  if not app.is_paused and ui.every("tick", app.tick_period()) { app.week.evening.tick() }
 }
 
 fn draw_centered(edit screen: Frame, app: App) {
   var frame = Frame.new((stage.columns, stage.rows))
-  draw_header(edit frame, app)
-  if app.evening.revealed_town() is some(town) {
-    report.draw(edit frame, town, app.evening.notices())
-  } else {
-    concourse.draw(edit frame, app.evening)
-    counter.draw(edit frame, app.evening)
-    talk.draw(edit frame, app.evening)
-    draw_footer(edit frame)
-  }
-
+  draw(edit frame, app)
   left = max(screen.columns - stage.columns, 0) / 2
   top = max(screen.rows - stage.rows, 0) / 2
   screen.put_frame(left, top, frame)
 }
 
+fn draw(edit frame: Frame, app: App) {
+  evening = app.week.evening
+  draw_header(edit frame, app)
+  if app.is_finished {
+    farewell.draw(edit frame, app.week)
+    stage.put_keys(edit frame, [("q", "quit")])
+  } else if evening.revealed_town() is some(town) {
+    report.draw(edit frame, town, evening.notices())
+    next = if app.week.tomorrow() is some(day) { "open on {day.title}" } else { "end the week" }
+    stage.put_keys(edit frame, [("enter", next), ("q", "quit")])
+  } else {
+    concourse.draw(edit frame, evening)
+    counter.draw(edit frame, evening)
+    talk.draw(edit frame, evening)
+    draw_footer(edit frame)
+  }
+}
+
 fn draw_header(edit frame: Frame, app: App) {
-  frame.put(1, 0, hours.text(app.evening.now), stage.strong)
-  frame.append(
-    if app.is_paused { " paused" } else if app.is_fast { " fast" } else { "" },
-    stage.warm,
-  )
-  stage.put_right(edit frame, 0, standing(app.evening.goodwill()), stage.strong)
+  evening = app.week.evening
+  frame.put(1, 0, "{app.week.day.title} {hours.text(evening.now)} ", stage.strong)
+  frame.append(clock_status(app), stage.warm)
+  stage.put_right(edit frame, 0, standing(evening.goodwill()), stage.strong)
+}
+
+fn clock_status(app: App) -> Str {
+  if app.week.evening.is_over() { return "closed" }
+  if app.is_paused { return "paused" }
+  if app.is_fast { "fast" } else { "" }
 }
 
 fn standing(goodwill: Int) -> Text {
@@ -72,8 +93,7 @@ fn standing(goodwill: Int) -> Text {
 }
 
 fn draw_footer(edit frame: Frame) {
-  row = stage.rows - 1
-  stage.put_keys(edit frame, row, [("space", "pause"), ("f", "fast"), ("q", "quit")])
+  stage.put_keys(edit frame, [("space", "pause"), ("f", "fast"), ("q", "quit")])
   fixture = "Half-time {hours.text(schedule.half_time)}, full time {hours.text(schedule.full_time)}"
-  stage.put_right(edit frame, row, fixture, stage.plain)
+  stage.put_right(edit frame, stage.rows - 1, fixture, stage.plain)
 }

@@ -15,7 +15,7 @@ fn Player.new() -> Player {
 // A player whose evening has just these events.
 fn Player.during(events: [Event]) -> Player {
   var player = Player.new(), rng = random.new(1)
-  player.app.evening = Evening.new(Town { events }, edit rng)
+  player.app.week.evening = Evening.new(Town { events }, edit rng)
   player
 }
 
@@ -114,9 +114,22 @@ test "an early notice wins a regular, who walks by and says what she saw" {
 
 test "the town is revealed at closing, and not before" {
   var player = Player.during([shower])
-  while player.app.evening.now < at(20, 59) { player.app.evening.tick() }
+  while player.app.week.evening.now < at(20, 59) { player.app.week.evening.tick() }
   expect not player.screen().contains("18:05")
   expect player.wait(1).contains("18:05  Raining             missed")
+}
+
+test "Enter leads from each report to the next evening, and from Friday's to the farewell" {
+  var player = Player.new()
+  for day in ["Monday", "Tuesday", "Wednesday", "Thursday", "Friday"] {
+    expect player.press("\r").contains("{day} 18:00")
+    while not player.app.week.evening.is_over() { player.app.week.evening.tick() }
+    expect player.screen().contains("{day} 21:00")
+  }
+
+  last = player.press("\r")
+  expect last.contains("People hurry past") and last.contains("--seed 1.")
+  expect player.press("\rr ") == last
 }
 
 test "holding a key down posts one notice" {
@@ -129,7 +142,7 @@ test "holding a key down posts one notice" {
 test "each headline has its own key" {
   var player = Player.new()
   _ = player.press("rdtmgs")
-  expect player.app.evening.notices().map(notice => notice.headline)
+  expect player.app.week.evening.notices().map(notice => notice.headline)
     == [:raining, :dry_again, :trains_stopped, :trains_moving, :game_ended_early, :sale_on]
 }
 

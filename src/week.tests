@@ -1,0 +1,41 @@
+import ./hours
+import ./town { Town }
+
+fn Week.wait_for_closing(edit self) -> Town {
+  while not @evening.is_over() { @evening.tick() }
+  @evening.revealed_town() else panic("it's closed")
+}
+
+test "a week is five different evenings, which can't be skipped" (seed: Int) {
+  var week = Week.new(seed), towns = List<Town>()
+  for day in Day.all {
+    week.open_tomorrow()
+    expect week.day == day and week.evening.now == hours.opening
+    week.open_tomorrow()
+    expect week.day == day
+    town = week.wait_for_closing()
+    expect not towns.has(town)
+    towns.push(town)
+  }
+
+  week.open_tomorrow()
+  expect week.day is :friday and week.evening.is_over()
+}
+
+test "goodwill carries over to the next evening, but ill will doesn't" {
+  (at_closing, next_day) = each((9, 9), (-4, 0))
+  var week = Week { seed: 1, day: :monday, evening: open(1, :monday, at_closing) }
+  _ = week.wait_for_closing()
+  week.open_tomorrow()
+  expect week.evening.goodwill() == next_day
+}
+
+test "what the player posts doesn't change the town" {
+  var idle = Week.new(5), busy = Week.new(5)
+  busy.evening.post(:sale_on)
+  for _ in 0..2 {
+    expect idle.wait_for_closing() == busy.wait_for_closing()
+    idle.open_tomorrow()
+    busy.open_tomorrow()
+  }
+}
