@@ -1,8 +1,11 @@
 // The state of the interface, and what the player can do to it.
+import ./hours
 import ./week { Week }
 
 pub data App {
   week: Week,
+  is_reading_guide: Bool = true,
+  is_confirming_quit: Bool = false,
   is_paused: Bool = false,
   is_fast: Bool = false,
   // The player has read the last evening's report.
@@ -14,6 +17,12 @@ pub fn App.new(seed: Int) -> App { App { week: Week.new(seed) } }
 // How much real time one of the town's ticks takes.
 pub fn App.tick_period(self) -> Duration {
   if @is_fast { 40ms } else { 150ms }
+}
+
+// Whether quitting would lose anything.
+pub fn App.has_progress(self) -> Bool {
+  has_begun = @week.day is not :monday or @week.evening.now > hours.opening
+  has_begun and not @is_finished
 }
 
 pub fn App.leave_report(edit self) {

@@ -5,6 +5,7 @@ import ./app { App }
 import ./concourse
 import ./counter
 import ./farewell
+import ./guide
 import ./hours
 import ./news { Headline }
 import ./report
@@ -24,20 +25,43 @@ pub fn show(edit app: App) {
     } else {
       handle_events(edit app)
       ui.canvas((edit frame) => draw_centered(edit frame, app))
+      if app.is_confirming_quit { confirm_quit(edit app) }
     }
   })
 }
 
 fn handle_events(edit app: App) {
-  if ui.is_pressed(:char('q')) { ui.quit() }
-  if not app.week.evening.is_over() {
+  if app.is_confirming_quit { return }
+  if ui.is_pressed(:char('q')) {
+    if app.has_progress() { app.is_confirming_quit = true } else { ui.quit() }
+  }
+
+  if app.is_reading_guide {
+    if is_any_pressed([:enter, :escape, :char(' '), :char('?')]) { app.is_reading_guide = false }
+  } else if not app.week.evening.is_over() {
     keep_kiosk(edit app)
   } else if ui.is_pressed(:enter) {
     app.leave_report()
   }
 }
 
+fn is_any_pressed(keys: [tui.Key]) -> Bool { keys.any(key => ui.is_pressed(key)) }
+
+// Nothing is saved, and q is close to the keys that post notices.
+fn confirm_quit(edit app: App) {
+  ui.dialog("quit", "Shut the kiosk?", () => {
+    ui.text("This week won't be saved.")
+    if ui.is_pressed(:char('y'), help: "quit") { ui.quit() }
+    if ui.is_pressed(:char('n'), help: "keep playing") or ui.is_pressed(:escape) {
+      app.is_confirming_quit = false
+    }
+
+    ui.key_help()
+  })
+}
+
 fn keep_kiosk(edit app: App) {
+  if ui.is_pressed(:char('?')) { app.is_reading_guide = true }
   if ui.is_pressed(:char(' ')) { app.is_paused = not app.is_paused }
   if ui.is_pressed(:char('f')) { app.is_fast = not app.is_fast }
   for headline in Headline.all {
@@ -56,6 +80,11 @@ fn draw_centered(edit screen: Frame, app: App) {
 }
 
 fn draw(edit frame: Frame, app: App) {
+  if app.is_reading_guide {
+    guide.draw(edit frame)
+    return stage.put_keys(edit frame, [("enter", "go to the kiosk"), ("q", "quit")])
+  }
+
   evening = app.week.evening
   draw_header(edit frame, app)
   if app.is_finished {
@@ -93,7 +122,7 @@ fn standing(goodwill: Int) -> Text {
 }
 
 fn draw_footer(edit frame: Frame) {
-  stage.put_keys(edit frame, [("space", "pause"), ("f", "fast"), ("q", "quit")])
+  stage.put_keys(edit frame, [("space", "pause"), ("f", "fast"), ("?", "guide"), ("q", "quit")])
   fixture = "Half-time {hours.text(schedule.half_time)}, full time {hours.text(schedule.full_time)}"
   stage.put_right(edit frame, stage.rows - 1, fixture, stage.plain)
 }

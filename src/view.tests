@@ -8,7 +8,7 @@ type Player { app: App, session: ui.Session = ui.Session.new((80, 24)) }
 
 fn Player.new() -> Player {
   var player = Player { app: App.new(1) }
-  _ = player.screen()
+  _ = player.press("\r")
   player
 }
 
@@ -130,6 +130,26 @@ test "Enter leads from each report to the next evening, and from Friday's to the
   last = player.press("\r")
   expect last.contains("People hurry past") and last.contains("--seed 1.")
   expect player.press("\rr ") == last
+}
+
+test "the game starts with the guide, and the town waits whenever it's open" {
+  var player = Player { app: App.new(1) }
+  expect player.wait(2).contains("WHAT'S HAPPENING UPSTAIRS")
+  expect player.press("r\r").contains("Monday 18:00")
+  _ = player.press("?")
+  expect player.wait(2).contains("WHAT'S HAPPENING UPSTAIRS")
+  expect player.press("?").contains("Monday 18:00") and player.app.week.evening.notices().is_empty()
+}
+
+test "q asks before it throws a week away, and the town waits for the answer" {
+  var player = Player.new()
+  _ = player.wait(1)
+  expect player.press("qr").contains("won't be saved")
+  _ = player.wait(2)
+  expect player.press("n").contains("Monday 18:01") and not player.session.has_quit()
+  expect player.app.week.evening.notices().is_empty()
+  _ = player.press("qy")
+  expect player.session.has_quit()
 }
 
 test "holding a key down posts one notice" {

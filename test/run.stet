@@ -29,10 +29,18 @@ fn main() {
   :started(child) = exec.start(program, options) else panic("it didn't start")
   terminal = Exec.stream(child, :input) else panic("it has no terminal")
   var screen = tui.Pane.new(80, 24, 0)
+  wait_for(terminal, edit screen, "WHAT'S HAPPENING UPSTAIRS")
+  terminal.add("\r".bytes)
   wait_for(terminal, edit screen, "18:01")
+  terminal.add("g".bytes)
+  wait_for(terminal, edit screen, "being checked")
+  terminal.add("f".bytes)
+  wait_for(terminal, edit screen, "wrong -2")
   terminal.add(" ".bytes)
   wait_for(terminal, edit screen, "paused")
   terminal.add("q".bytes)
+  wait_for(terminal, edit screen, "won't be saved")
+  terminal.add("y".bytes)
 
   // Read to the end, since it can't end while the terminal's buffer is full.
   while tasks.limit_waits(10s, () => terminal.next()) is not none {}
