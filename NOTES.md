@@ -17,4 +17,4 @@
 5. **Being right and early always pays, and nothing else does.** Sooner never pays less than later.
 6. **Only my regulars talk to me,** and only as they pass the kiosk.
 7. **Watching beats guessing.** Every piece of news can be spotted in time, and posting blindly
-   doesn't pay.
+   gets me nowhere near what watching does.

@@ -180,3 +180,22 @@ test "a screen of any size can be drawn" (columns: u8, rows: u8) {
   player.session.resize((Int(columns), Int(rows)))
   _ = player.screen()
 }
+
+type Step = press(u8) | wait(u8) | skip_to_closing
+
+test "any keys at any time leave a screen that can be drawn" (steps: List<Step>) {
+  keys = "rdtmgs f?\rqn".char_list()
+  var player = Player.new()
+  for step in steps.first_items(25) {
+    screen = match step {
+      :press(choice) => player.press("{keys[choice % keys.size]}")
+      :wait(minutes) => player.wait(minutes % 3)
+      :skip_to_closing => {
+        while not player.app.week.evening.is_over() { player.app.week.evening.tick() }
+        player.screen()
+      }
+    }
+
+    expect screen.contains("quit")
+  }
+}

@@ -1,0 +1,102 @@
+// Plays whole weeks with simple players, to see that watching is what wins.
+import random
+import ./board { Board }
+import ./crowd { Clue, Crowd, Passerby }
+import ./evening { Evening }
+import ./hours { minute }
+import ./news { Headline }
+import ./places { Place }
+import ./regulars
+import ./schedule
+import ./week { Day, Week }
+
+type Player =
+  // Reads the clues as the guide says to, and sees only what the screen could show.
+  | watcher
+  // Posts each of these headlines at that interval in minutes, without looking.
+  | guesser(List<Headline>, Int)
+
+fn goodwill_after_a_week(player: Player, seed: Int) -> Int {
+  var week = Week.new(seed)
+  for _ in Day.all {
+    week.open_tomorrow()
+    var beliefs = Set<Headline>()
+    while not week.evening.is_over() {
+      match player {
+        :watcher => watch(edit week.evening, edit beliefs)
+        :guesser(headlines, interval) => if week.evening.now % (interval * minute) == 0 {
+          for headline in headlines { week.evening.post(headline) }
+        }
+      }
+
+      for _ in 0..minute { week.evening.tick() }
+    }
+  }
+
+  week.evening.goodwill()
+}
+
+fn count(people: [Passerby], clue: Clue, from: [Place], to: [Place] = Place.all) -> Int {
+  people.count(person => person.clues.has(clue) and from.has(person.from) and to.has(person.to))
+}
+
+fn watch(edit evening: Evening, edit beliefs: Set<Headline>) {
+  seen = evening.passersby(evening.now - 3 * minute)
+  is_wet = count(seen, :wet_umbrella, [:buses, :offices]) > 0
+  is_clearing = count(seen, :rolled_umbrella, [:park, :buses]) > 0
+  has_luggage = count(seen, :suitcase, [:station]) > 0
+  is_rush = count(seen, :running, [:station], [:buses]) >= 3
+  is_exodus = count(seen, :scarf, [:stadium], [:station]) >= 5 and evening.now < schedule.full_time
+  has_bags = count(seen, :bag, [:store]) > 0
+
+  var posts = List<Headline>()
+  if is_wet and not is_clearing and beliefs.add(:raining) { posts.push(:raining) }
+  if is_clearing and not is_wet and beliefs.swap_remove(:raining) { posts.push(:dry_again) }
+  if is_rush and not has_luggage and beliefs.add(:trains_stopped) { posts.push(:trains_stopped) }
+  if has_luggage and beliefs.swap_remove(:trains_stopped) { posts.push(:trains_moving) }
+  if is_exodus and beliefs.add(:game_ended_early) { posts.push(:game_ended_early) }
+  if has_bags and beliefs.add(:sale_on) { posts.push(:sale_on) }
+  if not has_bags { _ = beliefs.swap_remove(:sale_on) }
+  for headline in posts { evening.post(headline) }
+}
+
+test "a careful watcher wins every regular" {
+  expect regulars.won_by(goodwill_after_a_week(:watcher, each(0..8))).size == 8
+}
+
+test "posting everything wins nobody" {
+  player = Player.guesser(Headline.all, each(4, 20, 60))
+  expect goodwill_after_a_week(player, each(0..3)) < 0
+}
+
+// These two are usually true, so they're the cheapest to guess, and a guess is sometimes lucky.
+test "the safest guesses win two regulars at most" {
+  player = Player.guesser([:dry_again, :trains_moving], each(10, 30, 60))
+  expect regulars.won_by(goodwill_after_a_week(player, each(0..6))).size <= 2
+}
+
+fn is_evidence(person: Passerby, headline: Headline) -> Bool {
+  match headline {
+    :raining => person.clues.has(:wet_umbrella)
+    :dry_again => person.from.is_outdoors and not person.clues.has(:wet_umbrella)
+    :trains_stopped => person.from is :station and person.clues.has(:running)
+    :trains_moving =>
+      person.clues.has(:suitcase) or (person.from is :buses and person.clues.has(:running))
+    :game_ended_early => person.from is :stadium and person.clues.has(:scarf)
+    :sale_on => person.from is :store and person.clues.has(:bag)
+  }
+}
+
+test "each piece of news reaches the concourse while it would still pay to post it" {
+  var rng = random.new(each(0..60))
+  town = schedule.plan(edit rng, 7)
+  people = Crowd.new(town, edit rng).arrivals(0, hours.closing - 1)
+  for item in news.all_in(town) {
+    witness = people.first_where(
+      person => person.set_off >= item.broke and is_evidence(person, item.headline)
+    ) else panic("nobody brought word of {item}")
+    var board = Board.new(town)
+    board.post(item.headline, witness.arrival)
+    expect board.goodwill(hours.closing) > 0
+  }
+}
