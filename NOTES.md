@@ -18,3 +18,19 @@
 6. **Only my regulars talk to me,** and only as they pass the kiosk.
 7. **Watching beats guessing.** Every piece of news can be spotted in time, and posting blindly
    gets me nowhere near what watching does.
+
+## Other rules
+- A verdict comes back four of the town's minutes after the notice, or at closing if that's sooner.
+  Until then, the key for that headline does nothing.
+- News is a change. A second shower is new news, and "Dry again" before any rain is true but earns
+  nothing. A true notice that's late or repeated costs nothing.
+- A lucky guess is a correct notice, even if no clue has arrived yet.
+- A game ends early only if it's called off. Once it has, that stays true all evening.
+- A regular is lost if goodwill falls below what won them, and can be won back.
+- Goodwill carries over to the next evening, but starts again from 0 if it was negative.
+- Umbrellas show the weather when a person set off. The Station and the Store are indoors, and one
+  person in five has no umbrella.
+- A remark is about what the regular saw as they set off, so it may be out of date, but never a lie.
+- There are more false leads each evening, from two on Monday to seven on Friday.
+- Notices can be posted while the game is paused. The town also waits while the guide or the
+  question about quitting is open, and while the terminal is too small.
