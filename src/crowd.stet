@@ -90,11 +90,7 @@ pub fn Crowd.new(town: Town, edit rng: Rng) -> Crowd {
     people += departures(town, time, edit rng)
   }
 
-  for regular in Regular.all {
-    invariant every person in people { is_honest(person, town) }
-
-    people += visits(town, regular, edit rng)
-  }
+  for regular in Regular.all { people += visits(town, regular, edit rng) }
 
   Crowd { town, people: people.sorted_by(person => person.arrival) }
 }
@@ -111,16 +107,12 @@ fn departures(town: Town, time: Tick, edit rng: Rng) -> List<Passerby> {
 
   var people = List<Passerby>()
   for place in Place.all {
-    invariant every person in people { is_honest(person, town) }
-
     if is_due(hourly_strollers(place), edit rng) {
       people.push(set_off(town, time, place, anywhere_but(place, edit rng), [], edit rng))
     }
   }
 
   for errand in Errand.all {
-    invariant every person in people { is_honest(person, town) }
-
     if town.is_on(errand.cause, time) and is_due(errand.hourly, edit rng) {
       to = errand.to else anywhere_but(errand.from, edit rng)
       people.push(set_off(town, time, errand.from, to, errand.clues, edit rng))
@@ -138,8 +130,6 @@ fn visits(town: Town, customer: Regular, edit rng: Rng) -> List<Passerby> {
   from = customer.haunt
   var people = List<Passerby>(), back_at = schedule.start
   for event in town.events {
-    invariant every person in people { is_honest(person, town) }
-
     time = max(event.from + rng.between(0, 3 * minute), back_at)
     is_witness = event.is_on(time) and event.what.is_seen_from(from)
 

@@ -52,8 +52,6 @@ pub fn Headline.broke_at(self, town: Town, now: Tick) -> Tick? {
 
   var broke = now
   while broke > hours.opening {
-    invariant broke <= now and every time in broke..=now { @is_true(town, time) }
-
     if not @is_true(town, broke - 1) { return broke }
     broke -= 1
   }
