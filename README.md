@@ -53,12 +53,14 @@ regulars to win, the first at 3 goodwill and the last at 80.
 - A notice earns nothing if the same headline was posted earlier that evening and has stayed true
   since.
 - A notice earns goodwill exactly if it's the first to report a change in the town, which still
-  holds, within 20 minutes beyond the walk. For the same news, sooner never earns less than later.
+  holds, within 20 minutes beyond the walk.
+- The scale of rewards never puts sooner below later.
 - A remark is heard only from someone who is a regular at that moment, and only once there has been
   time to walk from the event.
 
 ## What's only tested
-- Which events make each headline true, the exact rewards, and adding them up into goodwill.
+- Which events make each headline true, which reward on the scale a notice gets, and adding the
+  rewards up into goodwill.
 - That the town is consistent, and that its news does reach the concourse in time to be posted.
 - That regulars do speak, and are in front of the kiosk when they do.
 - That a careful watcher wins every regular, and that blind guessing wins few or none.
