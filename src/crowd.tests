@@ -59,6 +59,44 @@ test "everything that happens leaves a clue on somebody" {
   expect passersby_during(each(Happening.all)).any(person => not person.clues.is_empty())
 }
 
+const outdoors: List<Place> = [:offices, :stadium, :park, :buses]
+
+// The claims share the tables of places and happenings with the code, so this says it all again:
+// where each happening is seen, what people carry away from it, and where they take that.
+table traces(what: Happening) -> (List<Place>, List<Clue>, Place?) {
+  :clouds or :clearing               => (outdoors, [:rolled_umbrella], none)
+  :rain                              => (outdoors, [:wet_umbrella], none)
+  :fountain_show                     => ([:park], [:wet_umbrella], none)
+  :train or :first_train             => ([:station], [:suitcase], none)
+  :late_train                        => ([:station], [:suitcase, :running], :buses)
+  :stoppage                          => ([:station], [:running], :buses)
+  :recall or :late_bus               => ([:buses], [:running], :station)
+  :long_meeting                      => ([:offices], [:running], :buses)
+  :fans_arrive                       => ([:station], [:scarf], :stadium)
+  :half_time                         => ([:stadium], [:scarf], :store)
+  :rout or :called_off or :full_time => ([:stadium], [:scarf], :station)
+  :sale                              => ([:store], [:bag], none)
+  :flea_market                       => ([:park], [:bag], none)
+}
+
+test "each happening sends its own clues down its own stairways, and no others" {
+  what = each(Happening.all)
+  (places, clues, to) = traces(what)
+  people = [1, 2, 3, 4].flat_map(seed => passersby_during(what, seed))
+  marked = people.filter(person => not person.clues.is_empty())
+  expect Set.of(marked.map(person => person.from)) == Set.of(places)
+  expect Set.of(marked.flat_map(person => person.clues)) == Set.of(clues)
+  expect marked.all(person => begins <= person.set_off < ends and person.to == (to else person.to))
+}
+
+test "everyone takes the walk on their stairway's sign, and at most a minute more" {
+  (place, walk) =
+    each((Place.station, 1), (:store, 2), (:offices, 4), (:stadium, 6), (:park, 2), (:buses, 3))
+  people = passersby_during(:late_train).filter(person => person.from == place)
+  expect place.walk_minutes == walk and not people.is_empty()
+  expect people.all(person => 0 <= person.arrival - person.set_off - walk * minute <= minute)
+}
+
 test "nobody is seen before they arrive, and they come in order" {
   var rng = random.new(1)
   crowd = Crowd.new(Town {}, edit rng)

@@ -30,6 +30,7 @@ test "the town never contradicts itself" (seed: Int) {
 
     if now.has(:rain) { expect not now.has(:clouds) and not now.has(:clearing) }
     if now.has(:clearing) { expect town.has_begun(:rain, time) }
+    if now.has(:first_train) or now.has(:recall) { expect town.has_begun(:stoppage, time) }
     if now.has(:half_time) or now.has(:rout) {
       expect not town.has_begun(:called_off, time) and not town.has_begun(:full_time, time)
     }
