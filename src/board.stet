@@ -15,6 +15,11 @@ pub type Board { pub readonly town: Town, pub readonly notices: List<Notice> = [
     (notice.verdict is :wrong) == not notice.headline.is_true(@town, notice.posted)
   }
 
+  // A verdict takes four minutes, unless the kiosk closes first.
+  claim every notice in @notices {
+    notice.checked == min(notice.posted + 4 * minute, hours.closing)
+  }
+
   // The same news never pays twice.
   claim every later in 0..@notices.size {
     every earlier in 0..later {
@@ -39,6 +44,21 @@ spec fn is_first_and_early(board: Board, headline: Headline, now: Tick) -> Bool 
   }
 }
 
+// That headline was posted less than four minutes ago.
+pub spec fn awaits_verdict(board: Board, headline: Headline, now: Tick) -> Bool {
+  any notice in board.notices {
+    notice.headline == headline and now < notice.posted + 4 * minute
+  }
+}
+
+// The board has gained just that notice, which pays exactly if it's first and early.
+pub spec fn adds_notice(before: Board, after: Board, headline: Headline, now: Tick) -> Bool {
+  after.notices.last() is some(notice)
+    and after.notices == before.notices + [notice]
+    and (notice.headline, notice.posted) == (headline, now)
+    and (notice.verdict.goodwill > 0) == is_first_and_early(before, headline, now)
+}
+
 pub fn Board.new(town: Town) -> Board { Board { town } }
 
 pub fn Board.is_checking(self, headline: Headline, now: Tick) -> Bool {
@@ -50,13 +70,10 @@ pub fn Board.post(edit self, headline: Headline, now: Tick) {
   require now < hours.closing
 
   claim @town == old @town
-  claim if (old self).is_checking(headline, now) {
+  claim if awaits_verdict(old self, headline, now) {
     @notices == old @notices
   } else {
-    @notices.last() is some(notice)
-      and @notices == old @notices + [notice]
-      and (notice.headline, notice.posted) == (headline, now)
-      and (notice.verdict.goodwill > 0) == is_first_and_early(old self, headline, now)
+    adds_notice(old self, self, headline, now)
   }
 
   if @is_checking(headline, now) { return }

@@ -12,7 +12,15 @@ pub type Evening { pub readonly now: Tick, opening_goodwill: Int, crowd: Crowd, 
   // Notices are judged against the same town that the clues come from.
   claim @crowd.town == @board.town
 
+  claim hours.opening <= @now <= hours.closing
+
+  // No notice is dated ahead of the clock.
+  claim every notice in @board.notices { hours.opening <= notice.posted <= @now }
+
 pub fn Evening.new(town: Town, edit rng: Rng, opening_goodwill: Int = 0) -> Evening {
+  claim result.board.town == town and result.notices().is_empty()
+  claim result.now == hours.opening and result.opening_goodwill == opening_goodwill
+
   Evening {
     now: hours.opening,
     opening_goodwill,
@@ -25,10 +33,18 @@ pub fn Evening.is_over(self) -> Bool { @now >= hours.closing }
 
 // The town stays hidden until closing.
 pub fn Evening.revealed_town(self) -> Town? {
+  claim (result is none) == (@now < hours.closing)
+  claim if result is some(town) { town == @crowd.town }
+
   if @is_over() { @board.town } else { none }
 }
 
 pub fn Evening.tick(edit self) {
+  claim @now == min(old @now + 1, hours.closing)
+
+  // Time passing changes no notice, no verdict and nothing upstairs.
+  claim identical(self, Evening { ..old self, now: @now })
+
   if not @is_over() { @now += 1 }
 }
 
@@ -42,10 +58,15 @@ pub fn Evening.passersby(self, since: Tick) -> List<Passerby> {
 }
 
 pub fn Evening.post(edit self, headline: Headline) {
-  // A new notice bears the time on the clock.
-  claim @board.notices == old @board.notices
-    or (@board.notices.last() is some(notice)
-      and (notice.headline, notice.posted) == (headline, @now))
+  claim identical(self, Evening { ..old self, board: @board })
+
+  // It's refused only after closing, or while the same headline is being checked. Otherwise one
+  // notice is added, which bears the time on the clock.
+  claim if @now >= hours.closing or board.awaits_verdict(old @board, headline, @now) {
+    @board.notices == old @board.notices
+  } else {
+    board.adds_notice(old @board, @board, headline, @now)
+  }
 
   if not @is_over() { @board.post(headline, @now) }
 }
