@@ -71,8 +71,16 @@ pub spec fn is_honest(person: Passerby, town: Town) -> Bool {
   person.arrival >= person.set_off + person.from.walk_minutes * minute
     and every clue in person.clues { is_explained(clue, town, person.from, person.set_off) }
     and if person.remark is some(remark) {
-      person.from == remark.by.haunt and town.shows(remark.about, person.from, person.set_off)
+      person.from == remark.by.haunt
+        and town.shows(remark.about, person.from, person.set_off)
+        and strolls_past_kiosk(person)
     }
+}
+
+// The kiosk is between their two stairways, and they aren't in a hurry.
+pub spec fn strolls_past_kiosk(person: Passerby) -> Bool {
+  (person.from.column < kiosk_column) != (person.to.column < kiosk_column)
+    and not person.clues.has(:running)
 }
 
 // The people are private, so that the only way to see one is to wait for them.
@@ -95,9 +103,13 @@ pub fn Crowd.new(town: Town, edit rng: Rng) -> Crowd {
   Crowd { town, people: people.sorted_by(person => person.arrival) }
 }
 
+// Only claims can see those who are still on their way.
+pub spec fn Crowd.everyone(self) -> [Passerby] { @people }
+
 // Those who reached the concourse after `since` and no later than `now`, in that order.
 pub fn Crowd.arrivals(self, since: Tick, now: Tick) -> List<Passerby> {
   claim every person in result { is_honest(person, @town) and person.arrival <= now }
+  claim result == @everyone().filter(person => since < person.arrival <= now)
 
   @people.filter(person => since < person.arrival <= now)
 }
@@ -152,6 +164,8 @@ fn visits(town: Town, customer: Regular, edit rng: Rng) -> List<Passerby> {
 }
 
 fn beyond_the_kiosk(from: Place, edit rng: Rng) -> Place {
+  claim (result.column < kiosk_column) != (from.column < kiosk_column)
+
   far_side = Place.all.filter(to => (to.column < kiosk_column) != (from.column < kiosk_column))
   rng.choice(far_side) else panic("there are stairways on both sides")
 }
@@ -171,7 +185,8 @@ fn set_off(
   edit rng: Rng,
 ) -> Passerby {
   proved require every clue in clues { is_explained(clue, town, from, time) }
-  claim is_honest(result, town) and (result.from, result.set_off) == (from, time)
+  claim is_honest(result, town) and (result.from, result.to, result.set_off) == (from, to, time)
+  claim result.clues.has(:running) == clues.has(:running)
 
   dawdling = if clues.has(:running) { 0 } else { rng.between(0, minute) }
   arrival = time + from.walk_minutes * minute + dawdling

@@ -54,6 +54,8 @@ pub fn Evening.passersby(self, since: Tick) -> List<Passerby> {
     crowd.is_honest(person, @crowd.town) and person.arrival <= @now
   }
 
+  claim result == @crowd.everyone().filter(person => since < person.arrival <= @now)
+
   @crowd.arrivals(since, @now)
 }
 
@@ -86,9 +88,21 @@ pub data Heard { remark: Remark, at: Tick }
 // The remarks that have been dropped at the kiosk so far.
 pub fn Evening.remarks(self) -> List<Heard> {
   claim every heard in result {
-    heard.at <= @now
+    hours.opening <= heard.at <= @now
       and @is_regular(heard.remark.by, heard.at)
-      and was_witnessed(heard, @crowd.town)
+      and any person in @crowd.everyone() {
+        is_speaker(person, heard) and was_witnessed(person, heard, @crowd.town)
+      }
+  }
+
+  // No regular walks by without a word.
+  claim every person in @crowd.everyone() {
+    if person.remark is some(remark) {
+      at = floor.reaches_kiosk(person)
+      if hours.opening <= at <= @now and @is_regular(remark.by, at) {
+        result.has(Heard { remark, at })
+      }
+    }
   }
 
   var remarks = List<Heard>()
@@ -103,12 +117,20 @@ pub fn Evening.remarks(self) -> List<Heard> {
   remarks
 }
 
-// What it's about began at least the speaker's walk before it was heard, where they could see it.
-spec fn was_witnessed(heard: Heard, town: Town) -> Bool {
+// It's this person's remark, and they were in front of the kiosk when it was heard.
+spec fn is_speaker(person: Passerby, heard: Heard) -> Bool {
+  person.remark == heard.remark and floor.spot(person, heard.at) == floor.kiosk_front
+}
+
+// What it's about was going on in sight of their haunt as they set off from there, which was at
+// least the walk before it was heard.
+spec fn was_witnessed(person: Passerby, heard: Heard, town: Town) -> Bool {
   haunt = heard.remark.by.haunt
-  any event in town.events {
-    event.what == heard.remark.about
-      and event.what.is_seen_from(haunt)
-      and event.from + haunt.walk_minutes * hours.minute <= heard.at
-  }
+  person.from == haunt
+    and person.set_off + haunt.walk_minutes * hours.minute <= heard.at
+    and any event in town.events {
+      event.what == heard.remark.about
+        and event.what.is_seen_from(haunt)
+        and event.from <= person.set_off < event.until
+    }
 }

@@ -16,7 +16,7 @@ const steps_per_row = 2
 // Where someone's feet are. Their head is on the row above.
 pub data Spot { column: Int, row: Int }
 
-const kiosk_front = Spot { column: kiosk_column, row: south_row - 2 }
+pub const kiosk_front = Spot { column: kiosk_column, row: south_row - 2 }
 
 pub fn is_eastbound(person: Passerby) -> Bool { person.from.column < person.to.column }
 
@@ -42,6 +42,9 @@ pub fn spot(person: Passerby, now: Tick) -> Spot? {
 // When someone with a remark is in front of the kiosk.
 pub fn reaches_kiosk(person: Passerby) -> Tick {
   claim result >= person.arrival
+  claim if person.remark is not none and crowd.strolls_past_kiosk(person) {
+    spot(person, result) == kiosk_front
+  }
 
   person.arrival + distance(doorway(person.from), kiosk_front)
 }
