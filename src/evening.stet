@@ -77,9 +77,16 @@ pub fn Evening.notices(self) -> [Notice] { @board.notices }
 
 pub fn Evening.goodwill(self) -> Int { @goodwill_at(@now) }
 
-pub fn Evening.goodwill_at(self, time: Tick) -> Int { @opening_goodwill + @board.goodwill(time) }
+// Nobody may ask about a later time, since that would give away a verdict that isn't back yet.
+pub fn Evening.goodwill_at(self, time: Tick) -> Int {
+  proved require time <= @now
+
+  @opening_goodwill + @board.goodwill(time)
+}
 
 pub fn Evening.is_regular(self, customer: Regular, time: Tick) -> Bool {
+  proved require time <= @now
+
   @goodwill_at(time) >= customer.goodwill
 }
 

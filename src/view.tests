@@ -2,7 +2,7 @@
 import random
 import ./evening { Evening }
 import ./hours { at }
-import ./town { Event, Town }
+import ./town { Event, Happening, Town }
 
 type Player { app: App, session: ui.Session = ui.Session.new((80, 24)) }
 
@@ -13,14 +13,21 @@ fn Player.new() -> Player {
 }
 
 // A player whose evening has just these events.
-fn Player.during(events: [Event]) -> Player {
+fn Player.during(events: [Event], goodwill: Int = 0) -> Player {
   var player = Player.new(), rng = random.new(1)
-  player.app.week.evening = Evening.new(Town { events }, edit rng)
+  player.app.week.evening = Evening.new(Town { events }, edit rng, goodwill)
   player
 }
 
-fn Player.screen(edit self) -> Text {
-  @session.render((edit provider) => with ui.View = edit provider { show(edit @app) }).text()
+fn Player.frame(edit self) -> Frame {
+  @session.render((edit provider) => with ui.View = edit provider { show(edit @app) })
+}
+
+fn Player.screen(edit self) -> Text { @frame().text() }
+
+fn Player.tick(edit self) {
+  @session.advance(@app.tick_period())
+  _ = @frame()
 }
 
 fn Player.press(edit self, keys: Str) -> Text {
@@ -30,11 +37,7 @@ fn Player.press(edit self, keys: Str) -> Text {
 
 // Lets the real time pass that the town would need for these minutes.
 fn Player.wait(edit self, minutes: Int) -> Text {
-  for _ in 0..minutes * hours.minute {
-    @session.advance(@app.tick_period())
-    _ = @screen()
-  }
-
+  for _ in 0..minutes * hours.minute { @tick() }
   @screen()
 }
 
@@ -91,6 +94,30 @@ test "a verdict comes back four minutes later, and is for the time of posting" {
   expect waiting.contains("being checked") and waiting.contains("Goodwill 0")
   checked = player.wait(1)
   expect checked.contains("18:18 just in time +1") and checked.contains("Goodwill 1")
+}
+
+// In these towns the game ends with nobody there to see it, so the same people pass in both, and
+// only a verdict can tell them apart. The comparison includes the colors.
+test "nothing on the screen gives a verdict away before it's back" {
+  // With 0 goodwill a regular is about to be won, and with 3 one is about to be lost.
+  goodwill = each(0, 3)
+  var players = [Happening.called_off, :full_time].map(what => {
+    Player.during([Event { what, from: at(18, 1), until: at(18, 1) }], goodwill)
+  })
+
+  for edit player in players {
+    _ = player.wait(2)
+    _ = player.press("g")
+  }
+
+  for _ in 0..4 * hours.minute {
+    expect players[0].frame().runs() == players[1].frame().runs()
+    for edit player in players { player.tick() }
+  }
+
+  expect players[0].screen().contains("a scoop! +3") and players[1].screen().contains("wrong -2")
+  expect players[0].screen().contains("is now a regular") == (goodwill == 0)
+  expect players[1].screen().contains("no longer trusts") == (goodwill == 3)
 }
 
 test "an early notice wins a regular, who walks by and says what she saw" {
