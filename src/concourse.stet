@@ -4,6 +4,7 @@ import ./evening { Evening }
 import ./figures
 import ./floor { north_row, south_row }
 import ./places { Place, Wall, kiosk_column }
+import ./regulars { Regular }
 import ./stage
 
 const shops: [(Wall, Int, Str)] = [
@@ -35,6 +36,13 @@ pub fn draw(edit frame: Frame, evening: Evening) {
 }
 
 fn draw_crowd(edit frame: Frame, evening: Evening) {
+  // Only a regular is picked out by name.
+  claim before figures.draw_name(_, name, _) {
+    any customer: Regular {
+      customer.title == name and evening.goodwill() >= customer.goodwill
+    }
+  }
+
   now = evening.now
   people = evening.passersby(now - floor.longest_crossing)
   for person in people { figures.draw_drips(edit frame, person, now) }

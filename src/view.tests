@@ -139,6 +139,18 @@ test "an early notice wins a regular, who walks by and says what she saw" {
   expect player.wait(4).contains("Mrs. Ito no longer trusts your notices.")
 }
 
+test "a remark appears just as its speaker is in front of the kiosk" {
+  var player = Player.during([Event { what: :flea_market, from: at(18, 0), until: at(18, 12) }], 3)
+  while not player.screen().contains("“") and player.app.week.evening.now < at(18, 20) {
+    player.tick()
+  }
+
+  screen = player.screen()
+  expect screen.contains("{hours.text(player.app.week.evening.now)} Mrs. Ito (Park): “")
+  cells = screen.lines().map(line => line.char_list())
+  expect cells[8][40] == '☺' and cells[11][40] == '☻'
+}
+
 test "the town is revealed at closing, and not before" {
   var player = Player.during([shower])
   while player.app.week.evening.now < at(20, 59) { player.app.week.evening.tick() }

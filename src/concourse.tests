@@ -1,0 +1,119 @@
+import random
+import ./crowd { Clue, Passerby }
+import ./floor { Spot }
+import ./hours
+import ./schedule
+import ./town { Town }
+
+fn picture(evening: Evening) -> Text {
+  var frame = Frame.new((stage.columns, stage.rows))
+  draw(edit frame, evening)
+  frame.text()
+}
+
+fn spots_of(glyph: Str, screen: Str) -> List<Spot> {
+  var spots = List<Spot>()
+  for row, line in screen.lines() {
+    for column, cell in line.char_list() {
+      if glyph.char_list().has(cell) { spots.push(Spot { column, row }) }
+    }
+  }
+
+  spots
+}
+
+// Everyone on the floor, with where their feet are.
+fn walkers(evening: Evening) -> List<(Passerby, Spot)> {
+  evening.passersby(0).filter_map(person => (person, try floor.spot(person, evening.now)))
+}
+
+// Looks at a busy evening every few minutes. The kiosk starts with all its regulars, and loses most
+// of them by posting the same headline over and over.
+fn watch(seed: Int, look: fn(Evening, Str)) {
+  var rng = random.new(seed)
+  var evening = Evening.new(schedule.plan(edit rng, 7), edit rng, 80)
+  while not evening.is_over() {
+    evening.post(:sale_on)
+    if evening.now % 29 == 0 { look(evening, picture(evening)) }
+    evening.tick()
+  }
+}
+
+const glyphs: List<(Clue, Text)> = [
+  (:wet_umbrella, "☂"),
+  (:rolled_umbrella, "†"),
+  (:scarf, "§"),
+  (:bag, "$"),
+  (:suitcase, "■"),
+  (:running, "»«"),
+]
+
+test "every figure is somebody, and every mark is on somebody who has that clue" (seed: Int) {
+  watch(seed, (evening, screen) => {
+    people = walkers(evening)
+    for feet in spots_of("Λ|", screen) { expect people.any(((_, spot)) => spot == feet) }
+    for (clue, glyph) in glyphs {
+      for mark in spots_of(glyph, screen) {
+        expect people.any(((person, spot)) => {
+          person.clues.has(clue)
+            and (mark.column - spot.column).abs() == 1
+            and 0 <= spot.row - mark.row <= 1
+        })
+      }
+    }
+  })
+}
+
+test "a drip is where a wet umbrella has just been" (seed: Int) {
+  watch(seed, (evening, screen) => {
+    var trail = Set<Spot>()
+    for person in evening.passersby(0).filter(person => person.clues.has(:wet_umbrella)) {
+      for time in evening.now - 2 * hours.minute..evening.now {
+        if floor.spot(person, time) is some(spot) { _ = trail.add(spot) }
+      }
+    }
+
+    // A name can have a period in it, so look only while there's none.
+    if not screen.contains("☺") { expect spots_of(".", screen).all(drip => trail.has(drip)) }
+  })
+}
+
+test "only a regular has a name and a face" {
+  var strangers_seen = 0, regulars_seen = 0
+  watch(each(0..8), (evening, screen) => {
+    var faces = List<Spot>(), present = List<Regular>()
+    for (person, spot) in walkers(evening) {
+      remark = person.remark else continue
+      if evening.goodwill() < remark.by.goodwill {
+        strangers_seen += 1
+      } else {
+        faces.push(Spot { ..spot, row: spot.row - 1 })
+        present.push(remark.by)
+      }
+    }
+
+    expect spots_of("☺", screen).all(face => faces.has(face))
+    expect Regular.all.all(customer => present.has(customer) or not screen.contains(customer.title))
+
+    // Two of them can cover each other, and there's no room for a name just under the north wall.
+    if faces is [face] {
+      regulars_seen += 1
+      expect spots_of("☺", screen) == [face]
+      expect screen.contains(present[0].title) or face.row <= north_row + 1
+    }
+  })
+
+  expect strangers_seen > 0 and regulars_seen > 0
+}
+
+test "people come out of the stairway that has the sign for their place" {
+  var rng = random.new(1)
+  evening = Evening.new(Town {}, edit rng)
+  screen = picture(evening)
+  from = each(Place.all)
+  first = floor.spot(Passerby { from, to: from, set_off: 0, arrival: 0, clues: [] }, 0)
+    else panic("they've arrived")
+  sign_row = if first.row < (north_row + south_row) / 2 { first.row - 2 } else { first.row + 1 }
+  sign = screen.lines()[sign_row].char_list()[first.column - 7..].first_items(14)
+  expect sign.map(cell => "{cell}").join("").lower_ascii().contains(from.name)
+}
