@@ -15,6 +15,13 @@ pub type Board { pub readonly town: Town, pub readonly notices: List<Notice> = [
     (notice.verdict is :wrong) == not notice.headline.is_true(@town, notice.posted)
   }
 
+  // A notice that pays gets what the scale gives for the age of its news.
+  claim every notice in @notices {
+    if notice.verdict.goodwill > 0 {
+      is_on_scale(@town, notice.headline, notice.posted, notice.verdict)
+    }
+  }
+
   // A verdict takes four minutes, unless the kiosk closes first.
   claim every notice in @notices {
     notice.checked == min(notice.posted + 4 * minute, hours.closing)
@@ -33,6 +40,13 @@ pub type Board { pub readonly town: Town, pub readonly notices: List<Notice> = [
 spec fn is_other_news(town: Town, earlier: Notice, headline: Headline, now: Tick) -> Bool {
   earlier.headline != headline
     or any time in earlier.posted..now { not headline.is_true(town, time) }
+}
+
+spec fn is_on_scale(town: Town, headline: Headline, now: Tick, verdict: Verdict) -> Bool {
+  any broke: Tick {
+    is_news_from(headline, town, broke, now)
+      and verdict.goodwill == news.reward(headline, now - broke)
+  }
 }
 
 // It's news, it's within 20 minutes of when a clue could first arrive, and it hasn't been posted.
@@ -85,6 +99,7 @@ pub fn Board.post(edit self, headline: Headline, now: Tick) {
 fn Board.judge(self, headline: Headline, now: Tick) -> Verdict {
   claim (result is :wrong) == not headline.is_true(@town, now)
   claim (result.goodwill > 0) == is_first_and_early(self, headline, now)
+  claim if result.goodwill > 0 { is_on_scale(@town, headline, now, result) }
   claim if result.goodwill > 0 {
     every notice in @notices { is_other_news(@town, notice, headline, now) }
   }
@@ -96,6 +111,13 @@ fn Board.judge(self, headline: Headline, now: Tick) -> Verdict {
   }
 
   headline.promptness(now - broke)
+}
+
+// While a headline stays true, waiting to post it never earns more.
+pub proof fn waiting_never_pays(board: Board, headline: Headline, sooner: Tick, later: Tick) {
+  require hours.opening <= sooner <= later
+  require every time in sooner..=later { headline.is_true(board.town, time) }
+  claim board.judge(headline, sooner).goodwill >= board.judge(headline, later).goodwill
 }
 
 // What the verdicts that have come back by then add up to.

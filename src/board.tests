@@ -41,6 +41,23 @@ test "the reward falls with time, which is counted from the end of the walk" {
   expect verdict(:game_ended_early, at(19, 11)) is :scoop
 }
 
+test "each headline allows for its own walk, and then pays 3, 2, 1 and nothing" {
+  (headline, broke, walk) = each(
+    (Headline.raining, at(18, 10), 2),
+    (Headline.dry_again, at(18, 50), 2),
+    (Headline.trains_stopped, at(18, 20), 1),
+    (Headline.trains_moving, at(18, 45), 1),
+    (Headline.game_ended_early, at(19, 0), 6),
+    (Headline.sale_on, at(20, 0), 2),
+  )
+
+  for (minutes, goodwill) in [(5, 3), (10, 2), (20, 1)] {
+    deadline = broke + (walk + minutes) * minute
+    expect verdict(headline, deadline).goodwill == goodwill
+    expect verdict(headline, deadline + 1).goodwill == goodwill - 1
+  }
+}
+
 test "a change upstairs while a notice is being checked doesn't change its verdict" {
   expect verdict(:raining, at(20, 0) - 1) is :in_time
   expect verdict(:raining, at(20, 0)) is :wrong

@@ -1,7 +1,7 @@
 // What a notice can say, when that's true of the town, and what it's worth to say so.
 import ./hours { Tick, minute }
 import ./places { Place }
-import ./town { Town }
+import ./town { Happening, Town }
 
 // `source` is the nearest place that the news can come from.
 pub table Headline | title: Str         | source: Place {
@@ -21,6 +21,11 @@ pub table Verdict | goodwill: Int | title: Str {
   repeated        | 0             | "posted before"
   not_news        | 0             | "true, not news"
   wrong           | -2            | "wrong"
+}
+
+// A wrong notice costs 2, and a true one never costs anything.
+claim every verdict: Verdict {
+  if verdict is :wrong { verdict.goodwill == -2 } else { verdict.goodwill >= 0 }
 }
 
 pub fn Headline.is_true(self, town: Town, time: Tick) -> Bool {
@@ -75,10 +80,37 @@ pub fn all_in(town: Town) -> List<News> {
   found
 }
 
+// What people see when a headline comes true.
+spec fn sign_of(headline: Headline) -> Happening {
+  match headline {
+    :raining => :rain
+    :dry_again => :clearing
+    :trains_stopped => :stoppage
+    :trains_moving => :first_train
+    :game_ended_early => :called_off
+    :sale_on => :sale
+  }
+}
+
+// The time that's allowed for the walk is that of the nearest place where the news can be seen.
+pub proof fn source_is_the_nearest_witness(headline: Headline, place: Place) {
+  claim sign_of(headline).is_seen_from(headline.source)
+  claim if sign_of(headline).is_seen_from(place) {
+    headline.source.walk_minutes <= place.walk_minutes
+  }
+}
+
+// The scale that README.md and the guide promise, for news that's `age` ticks old.
+pub spec fn reward(headline: Headline, age: Int) -> Int {
+  delay = age - headline.source.walk_minutes * minute
+  [5, 10, 20].count(limit => delay <= limit * minute)
+}
+
 // Grades news that's `age` ticks old. The time that it took to walk here isn't held against it.
 pub fn Headline.promptness(self, age: Int) -> Verdict {
   claim result is :scoop | :early | :in_time | :late
   claim (result.goodwill > 0) == (age <= (@source.walk_minutes + 20) * minute)
+  claim result.goodwill == reward(self, age)
 
   walk = @source.walk_minutes * minute
   if age <= walk + 5 * minute {
