@@ -122,5 +122,14 @@ pub proof fn waiting_never_pays(board: Board, headline: Headline, sooner: Tick, 
 
 // What the verdicts that have come back by then add up to.
 pub fn Board.goodwill(self, time: Tick) -> Int {
+  claim result == earned_by(self, time)
+
   @notices.sum(notice => if notice.checked <= time { notice.verdict.goodwill } else { 0 })
+}
+
+// Each notice counts once, from four minutes after it was posted or from closing.
+pub spec fn earned_by(board: Board, time: Tick) -> Int {
+  board.notices
+    .filter(notice => time >= notice.posted + 4 * minute or time >= hours.closing)
+    .sum(notice => notice.verdict.goodwill)
 }

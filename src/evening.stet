@@ -75,17 +75,23 @@ pub fn Evening.post(edit self, headline: Headline) {
 
 pub fn Evening.notices(self) -> [Notice] { @board.notices }
 
-pub fn Evening.goodwill(self) -> Int { @goodwill_at(@now) }
+pub fn Evening.goodwill(self) -> Int {
+  claim result == @opening_goodwill + board.earned_by(@board, @now)
+
+  @goodwill_at(@now)
+}
 
 // Nobody may ask about a later time, since that would give away a verdict that isn't back yet.
 pub fn Evening.goodwill_at(self, time: Tick) -> Int {
   proved require time <= @now
+  claim result == @opening_goodwill + board.earned_by(@board, time)
 
   @opening_goodwill + @board.goodwill(time)
 }
 
 pub fn Evening.is_regular(self, customer: Regular, time: Tick) -> Bool {
   proved require time <= @now
+  claim result == (@opening_goodwill + board.earned_by(@board, time) >= customer.goodwill)
 
   @goodwill_at(time) >= customer.goodwill
 }

@@ -26,6 +26,15 @@ pub fn Week.tomorrow(self) -> Day? { Day.all.get(Int(@day) + 1) }
 
 // Does nothing before closing, or on the last day.
 pub fn Week.open_tomorrow(edit self) {
+  // Yesterday's notices aren't counted again: only their total is kept.
+  claim if (old @evening).is_over() and old @day is not :friday {
+    Int(@day) == Int(old @day) + 1
+      and @evening.notices().is_empty()
+      and @evening.goodwill() == max((old @evening).goodwill(), 0)
+  } else {
+    identical(self, old self)
+  }
+
   if @evening.is_over() and @tomorrow() is some(day) {
     // Ill will is forgotten overnight, so that one bad evening can't spoil the week.
     @evening = open(@seed, day, max(@evening.goodwill(), 0))
