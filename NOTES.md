@@ -1,6 +1,11 @@
 # Notes
 
 ## Open questions
+- Should it be possible to win half the regulars without looking? A true notice costs nothing, so a
+  player can keep posting "Dry again" and "Trains moving", answer a wrong verdict with the opposite,
+  and start again 34 minutes later. Over 500 weeks that earned 17 to 56 goodwill, where watching
+  earned 88 to 125. It's far behind, as rule 7 asks, but usually wins four or five regulars. The
+  scoring has been left alone. Charging for a notice that isn't news would be one way to stop it.
 - SPEC.md doesn't say how long a game lasts, or whether it's kept. Here it's one week of five
   evenings, and nothing is saved.
 - It doesn't say what a wrong notice costs. Here it costs goodwill, and can lose a regular, since

@@ -63,7 +63,10 @@ regulars to win, the first at 3 goodwill and the last at 80.
   rewards up into goodwill.
 - That the town is consistent, and that its news does reach the concourse in time to be posted.
 - That regulars do speak, and are in front of the kiosk when they do.
-- That a careful watcher wins every regular, and that blind guessing wins few or none.
+- That watching beats guessing, with simple players on a few weeks each. A careful watcher wins all
+  eight regulars. Posting everything wins none, and posting the safest headlines on a timer wins two
+  at most. But a player who never looks, and uses the verdicts to find the showers and stoppages,
+  wins four or five, with about a third of a watcher's goodwill. Better blind play isn't ruled out.
 - The keys, the passing of the week and everything that's drawn.
 
 ## The code

@@ -15,6 +15,8 @@ type Player =
   | watcher
   // Posts each of these headlines at that interval in minutes, without looking.
   | guesser(List<Headline>, Int)
+  // Never looks either, but learns from verdicts. After a wrong one, rests for that many minutes.
+  | prober(Int)
 
 fn goodwill_after_a_week(player: Player, seed: Int) -> Int {
   var week = Week.new(seed)
@@ -26,6 +28,10 @@ fn goodwill_after_a_week(player: Player, seed: Int) -> Int {
         :watcher => watch(edit week.evening, edit beliefs)
         :guesser(headlines, interval) => if week.evening.now % (interval * minute) == 0 {
           for headline in headlines { week.evening.post(headline) }
+        }
+        :prober(rest) => {
+          probe(edit week.evening, :dry_again, :raining, rest)
+          probe(edit week.evening, :trains_moving, :trains_stopped, rest)
         }
       }
 
@@ -60,6 +66,19 @@ fn watch(edit evening: Evening, edit beliefs: Set<Headline>) {
   for headline in posts { evening.post(headline) }
 }
 
+// A true notice costs nothing, so posting what's usually so works as an alarm for its opposite.
+fn probe(edit evening: Evening, usual: Headline, opposite: Headline, rest: Int) {
+  if evening.notices().last_where(notice => notice.headline == usual) is some(last) {
+    if evening.now < last.checked { return }
+    if last.verdict is :wrong {
+      if evening.now == last.checked { evening.post(opposite) }
+      if evening.now < last.posted + rest * minute { return }
+    }
+  }
+
+  evening.post(usual)
+}
+
 test "a careful watcher wins every regular" {
   expect regulars.won_by(goodwill_after_a_week(:watcher, each(0..8))).size == 8
 }
@@ -73,6 +92,23 @@ test "posting everything wins nobody" {
 test "the safest guesses win two regulars at most" {
   player = Player.guesser([:dry_again, :trains_moving], each(10, 30, 60))
   expect regulars.won_by(goodwill_after_a_week(player, each(0..6))).size <= 2
+}
+
+// A shower or a stoppage lasts 20 to 35 minutes, so after a rest of 34 its end is usually news.
+// README.md reports this player's results, so the test fails if they get better or worse.
+test "probing with verdicts wins four or five regulars, but under half of a watcher's goodwill" {
+  seed = each(200..208)
+  probed = goodwill_after_a_week(:prober(34), seed)
+  expect 4 <= regulars.won_by(probed).size <= 5
+  expect 2 * probed < goodwill_after_a_week(:watcher, seed)
+}
+
+test "probing with a shorter or a longer rest is also under half of a watcher's goodwill" {
+  seed = each(200..203)
+  watched = goodwill_after_a_week(:watcher, seed)
+  for rest in [4, 20, 30, 40] {
+    expect 2 * goodwill_after_a_week(:prober(rest), seed) < watched
+  }
 }
 
 fn is_evidence(person: Passerby, headline: Headline) -> Bool {
