@@ -8,6 +8,7 @@ import ./news { Headline }
 import ./places { Place }
 import ./regulars
 import ./schedule
+import ./town { Town }
 import ./week { Day, Week }
 
 type Player =
@@ -113,7 +114,7 @@ test "probing with a shorter or a longer rest is also under half of a watcher's 
 
 fn is_evidence(person: Passerby, headline: Headline) -> Bool {
   match headline {
-    :raining => person.clues.has(:wet_umbrella)
+    :raining => person.clues.has(:wet_umbrella) and person.from is not :park
     :dry_again => person.from.is_outdoors and not person.clues.has(:wet_umbrella)
     :trains_stopped => person.from is :station and person.clues.has(:running)
     :trains_moving =>
@@ -123,16 +124,36 @@ fn is_evidence(person: Passerby, headline: Headline) -> Bool {
   }
 }
 
+// One wet umbrella from beyond the Park settles it, but other news takes three witnesses, since a
+// dry passerby may just have no umbrella, and a runner may just be late.
+fn expect_word_in_time(town: Town, people: [Passerby]) {
+  for item in news.all_in(town) {
+    witnesses =
+      people.filter(person => person.set_off >= item.broke and is_evidence(person, item.headline))
+    needed = if item.headline is :raining { 1 } else { 3 }
+    decisive = witnesses.get(needed - 1) else panic("only {witnesses.size} brought word of {item}")
+    var board = Board.new(town)
+    board.post(item.headline, decisive.arrival)
+    expect board.goodwill(hours.closing) > 0
+  }
+}
+
 test "each piece of news reaches the concourse while it would still pay to post it" {
   var rng = random.new(each(0..60))
   town = schedule.plan(edit rng, 7)
-  people = Crowd.new(town, edit rng).arrivals(0, hours.closing - 1)
-  for item in news.all_in(town) {
-    witness = people.first_where(
-      person => person.set_off >= item.broke and is_evidence(person, item.headline)
-    ) else panic("nobody brought word of {item}")
-    var board = Board.new(town)
-    board.post(item.headline, witness.arrival)
-    expect board.goodwill(hours.closing) > 0
+  expect_word_in_time(town, Crowd.new(town, edit rng).arrivals(0, hours.closing - 1))
+}
+
+// A search found two thin weeks. In 11957, a shower sends just two wet umbrellas from beyond
+// the Park in time. In 64066, one ends so late that no rolled umbrella comes down before closing.
+test "so does all the news of a real week" {
+  var week = Week.new(each(0, 1, 11957, 64066))
+  for _ in Day.all {
+    week.open_tomorrow()
+    while week.evening.now < hours.closing - 1 { week.evening.tick() }
+    people = week.evening.passersby(0)
+    week.evening.tick()
+    town = week.evening.revealed_town() else panic("it's closed")
+    expect_word_in_time(town, people)
   }
 }
