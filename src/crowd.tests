@@ -38,6 +38,13 @@ test "rain comes down each outdoor stairway only after its walk" (seed: Int) {
   }
 }
 
+test "about one person in five has no umbrella" {
+  caught = [1, 2, 3, 4, 5, 6, 7, 8]
+    .flat_map(seed => passersby_during(:rain, seed))
+    .filter(person => person.from.is_outdoors and begins <= person.set_off < ends)
+  expect 15 <= 100 * caught.count(person => person.clues.is_empty()) / caught.size <= 25
+}
+
 test "the fountain wets only the park" {
   wet = with_clue(passersby_during(:fountain_show), :wet_umbrella)
   expect wet.size > 5 and wet.all(person => person.from is :park)

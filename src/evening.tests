@@ -41,6 +41,23 @@ test "a regular who is lost says no more, but what she said stays said" {
   expect topics(evening) == [(:ito, "flea_market")]
 }
 
+test "a regular who is won back speaks again" {
+  evening = played([(:sale_on, at(18, 33)), (:raining, at(18, 40)), (:trains_stopped, at(19, 14))])
+
+  expect topics(evening) == [(:ito, "rain")]
+}
+
+test "each regular is won at their own goodwill, and not a point before" {
+  needs = [3, 8, 15, 24, 35, 48, 63, 80]
+  index = each(0..8)
+  count = each(index, index + 1)
+  goodwill = needs[index] - if count == index { 1 } else { 0 }
+  var rng = random.new(1)
+  evening = Evening.new(Town {}, edit rng, goodwill)
+  won = Regular.all.filter(customer => evening.is_regular(customer, evening.now))
+  expect won == Regular.all[..count] and won == regulars.won_by(goodwill)
+}
+
 test "at closing the clock stops, and nothing more can be posted" {
   var evening = played([])
   evening.tick()

@@ -191,6 +191,25 @@ test "q asks before it throws a week away, and the town waits for the answer" {
   expect player.session.has_quit()
 }
 
+test "a notice can be posted while the game is paused, and its verdict waits too" {
+  var player = Player.during([shower])
+  _ = player.wait(6)
+  _ = player.press(" r")
+  expect player.wait(5).contains("Raining          18:06 being checked")
+  _ = player.press(" ")
+  expect player.wait(4).contains("18:06 a scoop! +3")
+}
+
+test "a repeated notice says so, and earns nothing" {
+  var player = Player.during([shower])
+  _ = player.wait(6)
+  _ = player.press("r")
+  _ = player.wait(4)
+  _ = player.press("r")
+  screen = player.wait(4)
+  expect screen.contains("18:10 posted before") and screen.contains("Goodwill 3 ")
+}
+
 test "holding a key down posts one notice" {
   var player = Player.during([])
   _ = player.press("ssssssss")

@@ -39,3 +39,17 @@ test "what the player posts doesn't change the town" {
     busy.open_tomorrow()
   }
 }
+
+test "there are more false leads each evening, from two to seven" (seed: Int) {
+  var week = Week.new(seed), counts = List<Int>()
+  for _ in Day.all {
+    week.open_tomorrow()
+    events = week.wait_for_closing().events
+
+    // Each shower has clouds of its own, which aren't a false lead.
+    showers = events.count(event => event.what is :rain)
+    counts.push(events.count(event => schedule.red_herrings.has(event.what)) - showers)
+  }
+
+  expect counts == [2, 4, 5, 6, 7]
+}
