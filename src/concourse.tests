@@ -48,20 +48,44 @@ const glyphs: List<(Clue, Text)> = [
   (:running, "»«"),
 ]
 
+fn is_beside(mark: Spot, feet: Spot) -> Bool {
+  (mark.column - feet.column).abs() == 1 and 0 <= feet.row - mark.row <= 1
+}
+
 test "every figure is somebody, and every mark is on somebody who has that clue" (seed: Int) {
   watch(seed, (evening, screen) => {
     people = walkers(evening)
     for feet in spots_of("Λ|", screen) { expect people.any(((_, spot)) => spot == feet) }
     for (clue, glyph) in glyphs {
       for mark in spots_of(glyph, screen) {
-        expect people.any(((person, spot)) => {
-          person.clues.has(clue)
-            and (mark.column - spot.column).abs() == 1
-            and 0 <= spot.row - mark.row <= 1
-        })
+        expect people.any(((person, spot)) => person.clues.has(clue) and is_beside(mark, spot))
       }
     }
   })
+}
+
+test "a clue can be seen on anybody who has nobody else near them" {
+  var seen = Set<Clue>()
+  for seed in 0..8 {
+    watch(seed, (evening, screen) => {
+      people = walkers(evening)
+      for (person, spot) in people {
+        // This is as far as a regular's name reaches.
+        near = people.count(((_, other)) => {
+          (other.column - spot.column).abs() <= 6 and (other.row - spot.row).abs() <= 2
+        })
+
+        if near > 1 { continue }
+        for (clue, glyph) in glyphs {
+          if not person.clues.has(clue) { continue }
+          expect spots_of(glyph, screen).any(mark => is_beside(mark, spot))
+          _ = seen.add(clue)
+        }
+      }
+    })
+  }
+
+  expect seen == Set.of(Clue.all)
 }
 
 test "a drip is where a wet umbrella has just been" (seed: Int) {
