@@ -36,3 +36,15 @@ test "each cell of the tally shows just who came down that stairway at that time
     for _ in 0..37 { evening.tick() }
   }
 }
+
+test "each verdict is shown with what it earned" {
+  expect Verdict.all.map(verdict => verdict_text(verdict)) == [
+    "a scoop! +3",
+    "early +2",
+    "just in time +1",
+    "true, but late",
+    "posted before",
+    "true, not news",
+    "wrong -2",
+  ]
+}

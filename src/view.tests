@@ -171,6 +171,14 @@ test "Enter leads from each report to the next evening, and from Friday's to the
   expect player.press("\rr ") == last
 }
 
+test "the farewell names only those who are regulars" {
+  var player = Player.during([], 15)
+  player.app.is_finished = true
+  screen = player.screen()
+  expect Regular.all.filter(customer => screen.contains(customer.title)) == [:ito, :osei, :dot]
+  expect screen.count("☺") == 3 and screen.contains("Regulars 3/8, next at 24")
+}
+
 test "the game starts with the guide, and the town waits whenever it's open" {
   var player = Player { app: App.new(1) }
   expect player.wait(2).contains("WHAT'S HAPPENING UPSTAIRS")
