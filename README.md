@@ -45,29 +45,51 @@ minutes start when a clue could first have walked to you. A wrong notice costs 2
 regulars to win, the first at 3 goodwill and the last at 80.
 
 ## What's proved
+### Clues and remarks
 - Every clue that a passerby carries, and every remark, comes from an event of a fitting kind that
-  was going on where and when they set off. Nobody arrives sooner than the walk from there, and the
-  evening doesn't hand anyone to the screen before they've arrived.
+  was going on where and when they set off. Nobody arrives sooner than the walk from there.
+- The evening hands the screen those who have arrived, all of them and nobody else.
+- A remark is heard only from someone who is a regular at that moment, and is in front of the kiosk.
+  No regular passes it with a remark unheard during opening hours.
+- When the floor picks someone out by name, it's the name of a regular.
+
+### Notices
+- A notice is always taken, with the time on the clock, unless the kiosk has closed or the same
+  headline was posted in the last four minutes. Time passing never changes a notice or its verdict.
 - A notice is marked wrong exactly if its headline was false at the time that it was posted, in the
-  same town that the clues came from.
+  same town that the clues came from. A wrong one costs 2, and a true one never costs anything.
 - A notice earns nothing if the same headline was posted earlier that evening and has stayed true
   since.
 - A notice earns goodwill exactly if it's the first to report a change in the town, which still
-  holds, within 20 minutes beyond the walk.
-- The scale of rewards never puts sooner below later.
-- A remark is heard only from someone who is a regular at that moment, and only once there has been
-  time to walk from the event.
+  holds, within 20 minutes beyond the walk. It then earns 3, 2 or 1, by the scale above. The walk is
+  from the nearest place where that news can be seen.
+- While a headline stays true, waiting to post it never earns more.
+- Goodwill counts each verdict once, from four minutes after the notice or from closing. Nothing
+  asks the evening about goodwill or regulars at a time that's still to come. The next evening
+  starts with the total, or with 0 if that's negative.
+
+## Where the proofs stop
+They take these on trust, and tests check each of them:
+- Where each happening can be seen, and how long each walk is.
+- Which events make each headline true.
+- The path that a person takes across the floor.
+- That a remark's words mean what its topic is.
+
+They also end where drawing begins, apart from the names above, and don't say that the program never
+panics. The board checks at run time that nothing is posted after closing.
 
 ## What's only tested
-- Which events make each headline true, which reward on the scale a notice gets, and adding the
-  rewards up into goodwill.
-- That the town is consistent, and that its news does reach the concourse in time to be posted.
-- That regulars do speak, and are in front of the kiosk when they do.
+- That the floor and the tally show just the people and clues that are there, that only regulars
+  have faces, and that a remark appears as its speaker is drawn at the kiosk.
+- That nothing on the screen gives away a verdict before it's back, or the town before closing.
+- That the town is consistent, and that regulars do come down with something to say.
+- That each piece of news reaches the concourse in time to be posted. The crowd is random, so this
+  is very likely and not certain.
 - That watching beats guessing, with simple players on a few weeks each. A careful watcher wins all
   eight regulars. Posting everything wins none, and posting the safest headlines on a timer wins two
   at most. But a player who never looks, and uses the verdicts to find the showers and stoppages,
   wins four or five, with about a third of a watcher's goodwill. Better blind play isn't ruled out.
-- The keys, the passing of the week and everything that's drawn.
+- The keys, the report and the other screens.
 
 ## The code
 | Files in src/ | What they have |
