@@ -60,3 +60,11 @@ test "red herrings are added to the same news" (seed: Int) {
   expect tricky.events.size == plain.events.size + 6
   expect plain.events.all(event => tricky.events.has(event))
 }
+
+test "a train that's due before a stoppage begins still comes in" {
+  town = Town {
+    events: trains([Event { what: :stoppage, from: at(18, 7) - 1, until: at(18, 30) }]),
+  }
+
+  expect town.is_on(:train, at(18, 5)) and town.is_on(:fans_arrive, at(18, 5))
+}
