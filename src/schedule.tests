@@ -68,3 +68,31 @@ test "a train that's due before a stoppage begins still comes in" {
 
   expect town.is_on(:train, at(18, 5)) and town.is_on(:fans_arrive, at(18, 5))
 }
+
+// The player knows these times, so a crowd that doesn't come is a clue too. Each fixture is paired
+// with what can stop it.
+fn fixtures() -> List<(Event, Happening)> {
+  var all: List<(Event, Happening)> = [
+    (lasting(:half_time, at(19, 20), 12), :called_off),
+    (lasting(:full_time, at(20, 25), 22), :called_off),
+  ]
+
+  for due in at(17, 45)..at(21, 0) by 10 * minute {
+    all.push((lasting(:train, due, 2), :stoppage))
+    if due <= at(18, 15) { all.push((lasting(:fans_arrive, due, 4), :stoppage)) }
+  }
+
+  all
+}
+
+test "what's due goes ahead, until something that has already happened stops it" (seed: Int) {
+  town = town_for(seed)
+  for (fixture, obstacle) in fixtures() {
+    // Trains start again, but a game that's called off stays off.
+    obstacles =
+      all_of(town, obstacle).filter(event => obstacle is :called_off or fixture.from < event.until)
+    for time in fixture.from..fixture.until {
+      expect town.is_on(fixture.what, time) == obstacles.all(event => time < event.from)
+    }
+  }
+}
