@@ -15,7 +15,7 @@
 1. **No clue is made up.** Every umbrella, scarf, bag, suitcase, runner and remark comes from
    something that was really happening where and when that person set off.
 2. **No clue outruns its walk.** I see or hear nothing of a person until they've walked to my
-   stairs.
+   stairs. Nor does a train or a crowd go missing because of something that hasn't happened yet.
 3. **My notice is judged by the town as it was when I posted it,** whatever changes while I wait
    for the verdict.
 4. **The same news never pays twice.**

@@ -82,7 +82,14 @@ fn trains(stories: [Event]) -> List<Event> {
     if due < kick_off - 10 * minute { timetable.push(lasting(:fans_arrive, due, 4)) }
   }
 
-  timetable.filter(train => not clashes(train, :stoppage, stories))
+  timetable.filter_map(train => until_stopped(train, stories))
+}
+
+// As much of it as comes before a stoppage. To cancel that too would give the stoppage away early.
+fn until_stopped(train: Event, stories: [Event]) -> Event? {
+  stoppage = stories.first_where(story => story.what is :stoppage and story.overlaps(train))
+    else return train
+  if train.from < stoppage.from { Event { ..train, until: stoppage.from } } else { none }
 }
 
 fn game(edit rng: Rng, stories: [Event]) -> List<Event> {
