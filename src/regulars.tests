@@ -1,3 +1,8 @@
+import random
+import ./crowd { Crowd }
+import ./hours { at }
+import ./town { Event, Town }
+
 // The proofs stop at a remark's topic. This is what a player would take its words to mean.
 table telltales(what: Happening) -> List<Text> {
   :clouds                => ["that sky", "clouds"]
@@ -29,4 +34,43 @@ test "a remark's words tell of what the regular saw, and of nothing else" {
 
 test "a remark has a wording for everything but the ordinary trains" {
   expect Happening.all.filter(what => not is_worth_a_remark(what)) == [:train, :fans_arrive]
+}
+
+// All that's said about the last of these events, over a few evenings.
+fn talk_of_last(events: [Event]) -> Text {
+  var words = ""
+  for seed in 0..8 {
+    var rng = random.new(seed)
+    for person in Crowd.new(Town { events }, edit rng).arrivals(0, hours.closing) {
+      remark = person.remark else continue
+      if remark.about == events.last()?.what { words.add(remark.text()) }
+    }
+  }
+
+  expect not words.is_empty()
+  words
+}
+
+test "nobody says that it has been dry so far, after a shower" {
+  words = talk_of_last([
+    Event { what: :rain, from: at(18, 10), until: at(18, 40) },
+    Event { what: :clouds, from: at(19, 30), until: at(19, 40) },
+  ])
+  expect not words.contains("Dry so far") and not words.contains("Not a drop yet")
+}
+
+test "nobody puts the whole rush down to a late bus, when the trains are back on too" {
+  words = talk_of_last([
+    Event { what: :recall, from: at(19, 0), until: at(19, 30) },
+    Event { what: :late_bus, from: at(19, 20), until: at(19, 24) },
+  ])
+  expect not words.contains("that's all") and not words.contains("they're all")
+}
+
+test "nobody puts the bags down to the flea market, when there's a sale too" {
+  words = talk_of_last([
+    Event { what: :sale, from: at(19, 0), until: at(19, 30) },
+    Event { what: :flea_market, from: at(19, 10), until: at(19, 22) },
+  ])
+  expect not words.contains("Those bags")
 }
