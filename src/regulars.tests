@@ -1,6 +1,7 @@
 import random
 import ./crowd { Crowd }
-import ./hours { at }
+import ./hours { Tick, at }
+import ./schedule
 import ./town { Event, Town }
 
 // The proofs stop at a remark's topic. This is what a player would take its words to mean.
@@ -73,4 +74,51 @@ test "nobody puts the bags down to the flea market, when there's a sale too" {
     Event { what: :flea_market, from: at(19, 10), until: at(19, 22) },
   ])
   expect not words.contains("Those bags")
+}
+
+// The happenings in each group leave the same clue.
+const lookalikes: List<List<Happening>> = [
+  [:rain, :fountain_show],
+  [:stoppage, :recall, :late_train, :late_bus, :long_meeting],
+  [:fans_arrive, :half_time, :rout, :called_off, :full_time],
+  [:sale, :flea_market],
+]
+
+fn has_lookalike(what: Happening, town: Town, time: Tick) -> Bool {
+  lookalikes.any(
+    group => group.has(what) and group.any(other => other != what and town.is_on(other, time))
+  )
+}
+
+fn says_any(remark: Remark, phrases: [Str]) -> Bool {
+  words = " {remark.text().lower_ascii().split_in(ascii_set(" .,!")).list().join(" ")} "
+  phrases.any(phrase => words.contains(" {phrase} "))
+}
+
+test "whatever a remark says beyond its topic was true too" (seed: Int) {
+  var rng = random.new(seed)
+  town = schedule.plan(edit rng, 7)
+  for person in Crowd.new(town, edit rng).arrivals(0, hours.closing) {
+    said = person.remark else continue
+    time = person.set_off
+    for wording in 0..wording_count {
+      remark = Remark { ..said, wording }
+      if says_any(remark, ["all", "only", "those", "nothing but"]) {
+        expect not has_lookalike(remark.about, town, time)
+      }
+
+      if says_any(remark, ["so far", "yet"]) { expect not town.has_begun(:rain, time) }
+      if says_any(remark, ["dry", "no rain", "let up", "stopped raining"]) {
+        expect not town.is_on(:rain, time)
+      }
+
+      if says_any(remark, ["again", "back on", "line's open"]) {
+        expect town.has_begun(:stoppage, time) and not town.is_on(:stoppage, time)
+      }
+
+      if says_any(remark, ["still playing", "goes on", "final whistle"]) {
+        expect not town.has_begun(:called_off, time)
+      }
+    }
+  }
 }
