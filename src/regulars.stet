@@ -30,8 +30,10 @@ pub fn Remark.text(self) -> Text {
 
 pub fn is_worth_a_remark(what: Happening) -> Bool { wordings(what) is not none }
 
+// Each has to be true whatever else is going on, and whatever happened earlier. So it mustn't say
+// that its topic is the only reason for a clue.
 table wordings(what: Happening) -> [Str; wording_count]? {
-  :clouds                => ["Dry so far, but I don't like that sky.", "Black clouds. Not a drop yet, mind."]
+  :clouds                => ["No rain now, but I don't like that sky.", "Black clouds. Dry for the moment, mind."]
   :rain                  => ["It's bucketing down up there.", "Real rain. My socks can vouch for it."]
   :clearing              => ["The rain's let up at last.", "It's stopped raining. There's a rainbow!"]
   :fountain_show         => ["That fountain's soaking the whole park.", "Fountain show's on. Mind the spray."]
@@ -39,14 +41,14 @@ table wordings(what: Happening) -> [Str; wording_count]? {
   :stoppage              => ["Not a thing moving on the tracks.", "Every train on the board says CANCELED."]
   :first_train           => ["A train! They're running again.", "The line's open. First one just pulled in."]
   :recall                => ["They say the trains are back on.", "Trains are going again. The queue bolted."]
-  :late_bus              => ["Bus came in late, so they're all running.", "A late bus, that's all that rush is."]
+  :late_bus              => ["Bus came in late, and off they ran.", "A late bus just got in. What a rush!"]
   :long_meeting          => ["A meeting overran. Watch them sprint.", "The boss kept the whole floor late."]
   :half_time             => ["Half-time. They're only after pies.", "It's the interval. They'll be wanting tea."]
   :rout                  => ["Four-nil down, but they're still playing.", "A few have given up. The game goes on."]
   :called_off            => ["That's it, the game's been called off!", "The referee's sent everyone home early."]
   :full_time             => ["Full time, right on the dot.", "They played it to the final whistle."]
   :sale                  => ["Half price on everything at the store!", "There's a sale on. Bring your elbows."]
-  :flea_market           => ["Flea market in the park. Lovely junk.", "Those bags are from the stalls in the park."]
+  :flea_market           => ["Flea market in the park. Lovely junk.", "The stalls in the park are doing well."]
   :train or :fans_arrive => none
 }
 
