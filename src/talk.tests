@@ -28,3 +28,25 @@ test "the talk names whoever was won or lost, as the verdict comes back" {
     "18:14 Dot no longer trusts your notices.",
   ]
 }
+
+fn picture(evening: Evening) -> Text {
+  var frame = Frame.new((stage.columns, stage.rows))
+  draw(edit frame, evening)
+  frame.text()
+}
+
+test "three remarks that are made at once are all shown" {
+  var rng = random.new(338)
+  town = Town { events: [Event { what: :rain, from: at(18, 0), until: at(18, 20) }] }
+  var evening = Evening.new(town, edit rng, 80), screens = List<Text>()
+  while evening.now < at(18, 20) {
+    screens.push(picture(evening))
+    evening.tick()
+  }
+
+  said = evening.remarks()
+  expect said.any(heard => said.count(other => other.at == heard.at) == 3)
+  for heard in said {
+    expect screens.any(screen => screen.contains(quote(heard.remark)))
+  }
+}
