@@ -1,6 +1,7 @@
 import random
 import ./hours { at }
 import ./town { Event, Happening, Town }
+import ./schedule
 
 test "every remark fits on a row" {
   about = each(Happening.all.filter(what => regulars.is_worth_a_remark(what)))
@@ -48,5 +49,25 @@ test "three remarks that are made at once are all shown" {
   expect said.any(heard => said.count(other => other.at == heard.at) == 3)
   for heard in said {
     expect screens.any(screen => screen.contains(quote(heard.remark)))
+  }
+}
+
+test "every line of talk is on the screen for a minute or more, soon after it's said" (seed: Int) {
+  var rng = random.new(seed)
+  var evening = Evening.new(schedule.plan(edit rng, 7), edit rng, 80)
+  var screens = List<(Tick, Text)>()
+  while evening.now < at(19, 0) {
+    // These win and lose the last regular now and then, which also takes a row.
+    if evening.now % (15 * hours.minute) == 0 { evening.post(:raining) }
+    screens.push((evening.now, picture(evening)))
+    evening.tick()
+  }
+
+  for line in remarks(evening) + comings_and_goings(evening) {
+    if line.at > at(18, 55) { continue }
+    text = "{hours.text(line.at)} {line.text}"
+    times = screens.filter(((_, screen)) => screen.contains(text)).map(((time, _)) => time)
+    expect times.size >= hours.minute
+    expect line.at <= times[0] <= line.at + 4 * hours.minute
   }
 }
