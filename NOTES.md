@@ -36,6 +36,8 @@
 - Umbrellas show the weather when a person set off. The Station and the Store are indoors, and one
   person in five has no umbrella.
 - A remark is about what the regular saw as they set off, so it may be out of date, but never a lie.
+- Each line of talk stays up for at least one of the town's minutes. When more than two come
+  together, the later ones wait their turn, unless the kiosk closes first.
 - There are more false leads each evening, from two on Monday to seven on Friday.
 - Notices can be posted while the game is paused. The town also waits while the guide or the
   question about quitting is open, and while the terminal is too small.

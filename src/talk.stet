@@ -7,17 +7,33 @@ import ./stage
 
 const top_row = 20
 const row_count = 2
+const reading_time = hours.minute
 
 data Line { at: Tick, text: Text, style: Style }
 
 pub fn draw(edit frame: Frame, evening: Evening) {
   lines = (remarks(evening) + comings_and_goings(evening)).sorted_by(line => line.at)
   if lines.is_empty() { frame.put(1, top_row + 1, silence(evening), stage.muted) }
-  for index, line in lines.last_items(row_count) {
+
+  shown = lines.first_items(turns(lines).count(turn => turn <= evening.now))
+  for index, line in shown.last_items(row_count) {
     is_fresh = evening.now < line.at + 5 * hours.minute
     frame.put(1, top_row + index, "{hours.text(line.at)} ", stage.muted)
     frame.append(line.text, if is_fresh { line.style } else { stage.plain })
   }
+}
+
+// When each line appears. It waits until there's been time to read the one that it will push off.
+fn turns(lines: [Line]) -> List<Tick> {
+  var times = List<Tick>()
+  for index, line in lines {
+    has_room = index < row_count
+    times.push(
+      if has_room { line.at } else { max(line.at, times[index - row_count] + reading_time) }
+    )
+  }
+
+  times
 }
 
 fn silence(evening: Evening) -> Str {
