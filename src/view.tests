@@ -265,3 +265,13 @@ test "any keys at any time leave a screen that can be drawn" (steps: List<Step>)
     expect screen.contains("quit")
   }
 }
+
+test "q asks first even when the terminal is too small" {
+  var player = Player.new()
+  _ = player.wait(1)
+  player.session.resize((79, 24))
+  _ = player.screen()
+  expect player.press("q").contains("won't be saved") and not player.session.has_quit()
+  _ = player.press("y")
+  expect player.session.has_quit()
+}
