@@ -162,7 +162,7 @@ test "Enter leads from each report to the next evening, and from Friday's to the
   var player = Player.new()
   for day in ["Monday", "Tuesday", "Wednesday", "Thursday", "Friday"] {
     expect player.press("\r").contains("{day} 18:00")
-    while not player.app.week.evening.is_over() { player.app.week.evening.tick() }
+    player.skip_to_closing()
     expect player.screen().contains("{day} 21:00")
   }
 
@@ -257,7 +257,7 @@ test "any keys at any time leave a screen that can be drawn" (steps: List<Step>)
       :press(choice) => player.press("{keys[choice % keys.size]}")
       :wait(minutes) => player.wait(minutes % 3)
       :skip_to_closing => {
-        while not player.app.week.evening.is_over() { player.app.week.evening.tick() }
+        player.skip_to_closing()
         player.screen()
       }
     }
@@ -273,5 +273,50 @@ test "q asks first even when the terminal is too small" {
   _ = player.screen()
   expect player.press("q").contains("won't be saved") and not player.session.has_quit()
   _ = player.press("y")
+  expect player.session.has_quit()
+}
+
+type Page = guide | kiosk | paused | report | last_report | farewell
+
+// A player who has played for a while, and is now looking at that page.
+fn Player.on(page: Page) -> Player {
+  var player = Player.new()
+  _ = player.wait(1)
+  match page {
+    :guide => _ = player.press("?")
+    :kiosk => {}
+    :paused => _ = player.press(" ")
+    :report => player.skip_to_closing()
+    :last_report | :farewell => {
+      for _ in 0..5 {
+        _ = player.press("\r")
+        player.skip_to_closing()
+      }
+
+      if page is :farewell { _ = player.press("\r") }
+    }
+  }
+
+  player
+}
+
+fn Player.skip_to_closing(edit self) {
+  while not @app.week.evening.is_over() { @app.week.evening.tick() }
+  _ = @frame()
+}
+
+test "on any page and at any size, it takes q and then y to end a week in progress" (
+  page: Page,
+  columns: u8,
+  rows: u8,
+) {
+  var player = Player.on(page)
+  player.session.resize((Int(columns), Int(rows)))
+  _ = player.screen()
+  _ = player.press("q")
+  expect player.session.has_quit() == (page is :farewell)
+  _ = player.press("qny")
+  expect player.session.has_quit() == (page is :farewell)
+  _ = player.press("qy")
   expect player.session.has_quit()
 }
