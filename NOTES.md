@@ -39,5 +39,6 @@
 - Each line of talk stays up for at least one of the town's minutes. When more than two come
   together, the later ones wait their turn, unless the kiosk closes first.
 - There are more false leads each evening, from two on Monday to seven on Friday.
+- Quitting a week in progress with `q` asks first, at any size of terminal. Ctrl-C doesn't.
 - Notices can be posted while the game is paused. The town also waits while the guide or the
   question about quitting is open, and while the terminal is too small.

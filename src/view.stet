@@ -21,21 +21,21 @@ pub fn show(edit app: App) {
       // The town waits, since the player can't watch it.
       ui.text("The concourse needs {stage.columns} columns and {stage.rows} rows.")
       ui.text("Enlarge the terminal to go on, or press q to quit.")
-      if ui.is_pressed(:char('q')) { ui.quit() }
     } else {
       handle_events(edit app)
       ui.canvas((edit frame) => draw_centered(edit frame, app))
-      if app.is_confirming_quit { confirm_quit(edit app) }
+    }
+
+    if app.is_confirming_quit {
+      confirm_quit(edit app)
+    } else if ui.is_pressed(:char('q')) {
+      if app.has_progress() { app.is_confirming_quit = true } else { ui.quit() }
     }
   })
 }
 
 fn handle_events(edit app: App) {
   if app.is_confirming_quit { return }
-  if ui.is_pressed(:char('q')) {
-    if app.has_progress() { app.is_confirming_quit = true } else { ui.quit() }
-  }
-
   if app.is_reading_guide {
     if is_any_pressed([:enter, :escape, :char(' '), :char('?')]) { app.is_reading_guide = false }
   } else if not app.week.evening.is_over() {
