@@ -320,3 +320,8 @@ test "on any page and at any size, it takes q and then y to end a week in progre
   _ = player.press("qy")
   expect player.session.has_quit()
 }
+
+test "? opens the guide from the report" {
+  var player = Player.on(:report)
+  expect player.press("?").contains("WHAT'S HAPPENING UPSTAIRS")
+}
