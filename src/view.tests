@@ -325,3 +325,10 @@ test "? opens the guide from the report" {
   var player = Player.on(:report)
   expect player.press("?").contains("WHAT'S HAPPENING UPSTAIRS")
 }
+
+test "the guide opens from every page, and each way out of it leads back to that page" {
+  var player = Player.on(each(Page.all.filter(page => page is not :guide)))
+  before = player.screen()
+  expect player.press("?").contains("WHAT'S HAPPENING UPSTAIRS")
+  expect player.press(each("\r", " ", "?", "\x1b")) == before
+}
