@@ -38,6 +38,8 @@ fn handle_events(edit app: App) {
   if app.is_confirming_quit { return }
   if app.is_reading_guide {
     if is_any_pressed([:enter, :escape, :char(' '), :char('?')]) { app.is_reading_guide = false }
+  } else if ui.is_pressed(:char('?')) {
+    app.is_reading_guide = true
   } else if not app.week.evening.is_over() {
     keep_kiosk(edit app)
   } else if ui.is_pressed(:enter) {
@@ -61,7 +63,6 @@ fn confirm_quit(edit app: App) {
 }
 
 fn keep_kiosk(edit app: App) {
-  if ui.is_pressed(:char('?')) { app.is_reading_guide = true }
   if ui.is_pressed(:char(' ')) { app.is_paused = not app.is_paused }
   if ui.is_pressed(:char('f')) { app.is_fast = not app.is_fast }
   for headline in Headline.all {
