@@ -26,6 +26,9 @@ pub fn App.has_progress(self) -> Bool {
 }
 
 pub fn App.leave_report(edit self) {
+  // Turning the page neither earns goodwill nor loses any.
+  claim max(@week.evening.goodwill(), 0) == max((old @week).evening.goodwill(), 0)
+
   @is_finished = @week.tomorrow() is none
   @is_fast = false
   @week.open_tomorrow()

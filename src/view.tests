@@ -3,6 +3,7 @@ import random
 import ./evening { Evening }
 import ./hours { at }
 import ./town { Event, Happening, Town }
+import ./week { Week }
 
 type Player { app: App, session: ui.Session = ui.Session.new((80, 24)) }
 
@@ -331,4 +332,24 @@ test "the guide opens from every page, and each way out of it leads back to that
   before = player.screen()
   expect player.press("?").contains("WHAT'S HAPPENING UPSTAIRS")
   expect player.press(each("\r", " ", "?", "\x1b")) == before
+}
+
+test "a week that's played by its keys earns what the same notices do" (seed: Int) {
+  var player = Player { app: App.new(seed) }, direct = Week.new(seed)
+  for _ in 0..5 {
+    _ = player.press("\r")
+    direct.open_tomorrow()
+    while not direct.evening.is_over() {
+      _ = player.press("dm")
+      direct.evening.post(:dry_again)
+      direct.evening.post(:trains_moving)
+      for _ in 0..80 * hours.minute {
+        player.app.week.evening.tick()
+        direct.evening.tick()
+      }
+    }
+
+    expect player.screen().contains("Goodwill {direct.evening.goodwill()} ")
+    expect player.app.week == direct
+  }
 }

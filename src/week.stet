@@ -14,7 +14,12 @@ pub table Day | title: Str  | red_herrings: Int {
 
 pub type Week { pub readonly seed: Int, pub readonly day: Day, pub evening: Evening }
 
-pub fn Week.new(seed: Int) -> Week { Week { seed, day: :monday, evening: open(seed, :monday, 0) } }
+pub fn Week.new(seed: Int) -> Week {
+  claim result.seed == seed and result.day is :monday
+  claim result.evening.notices().is_empty() and result.evening.goodwill() == 0
+
+  Week { seed, day: :monday, evening: open(seed, :monday, 0) }
+}
 
 fn open(seed: Int, day: Day, goodwill: Int) -> Evening {
   var rng = random.stream(seed, Int(day))
