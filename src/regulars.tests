@@ -122,3 +122,30 @@ test "whatever a remark says beyond its topic was true too" (seed: Int) {
     }
   }
 }
+
+test "each regular comes from their own haunt, and tells of all that can be seen there" {
+  (name, haunt) = each(
+    ("Mrs. Ito", Place.park),
+    ("Mr. Osei", :station),
+    ("Dot", :stadium),
+    ("Marisol", :store),
+    ("Wendell", :buses),
+    ("Priya", :offices),
+    ("Old Tom", :park),
+    ("Noor", :station),
+  )
+
+  var topics = Set<Happening>()
+  for seed in 0..20 {
+    var rng = random.new(seed)
+    for person in Crowd.new(schedule.plan(edit rng, 7), edit rng).arrivals(0, hours.closing) {
+      if person.remark is some(remark) and remark.by.title == name {
+        expect person.from == haunt
+        _ = topics.add(remark.about)
+      }
+    }
+  }
+
+  visible = Happening.all.filter(what => what.is_seen_from(haunt) and is_worth_a_remark(what))
+  expect topics == Set.of(visible)
+}
