@@ -36,3 +36,24 @@ test "it says so if there's no terminal" {
   Terminal.attached = false
   expect main() == 1 and Log.lines.any(line => line.contains("can't use the terminal"))
 }
+
+// Plays a whole week at the fast clock, at which an evening takes under 90 seconds.
+fn play_a_week() {
+  for day in 0..6 { Stdin.after(1s + 90s * day, "\rf") }
+  Stdin.after(8m, "q")
+  expect main() == 0
+}
+
+test "--seed chooses the week" {
+  run_as_written()
+  Env.arguments = ["--seed", "-9876543210"]
+  play_a_week()
+  expect Stdout.out.contains("-9876543210.")
+}
+
+test "with no --seed, the week is chosen at random" {
+  run_as_written()
+  Random.below.answer_next(654321)
+  play_a_week()
+  expect Stdout.out.contains("654321.")
+}

@@ -53,3 +53,12 @@ test "there are more false leads each evening, from two to seven" (seed: Int) {
 
   expect counts == [2, 4, 5, 6, 7]
 }
+
+test "a seed gives the same five evenings again, and the next seed gives five others" (seed: i32) {
+  var weeks = [0, 0, 1].map(offset => Week.new(Int(seed) + offset))
+  for _ in Day.all {
+    for edit week in weeks { week.open_tomorrow() }
+    expect weeks[0].evening == weeks[1].evening and weeks[0].evening != weeks[2].evening
+    for edit week in weeks { _ = week.wait_for_closing() }
+  }
+}
