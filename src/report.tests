@@ -1,7 +1,7 @@
 import random
 import ./board { Board }
 import ./hours { at }
-import ./town { Event }
+import ./town { Event, Happening }
 
 fn text_of(board: Board) -> Text {
   var frame = Frame.new((stage.columns, stage.rows))
@@ -41,4 +41,36 @@ test "the busiest report leaves the last row for the keys" (seed: Int) {
   var rng = random.new(seed)
   lines = text_of(Board.new(schedule.plan(edit rng, 7))).lines().map(line => copy line)
   expect lines[..stage.rows - 1].any(line => line.contains("Wrong notices: none"))
+}
+
+test "each false lead is called what it was" {
+  (what, title) = each(
+    (Happening.clouds, "dark clouds"),
+    (:fountain_show, "the fountain show"),
+    (:late_train, "a late train"),
+    (:late_bus, "a late bus"),
+    (:long_meeting, "a meeting that overran"),
+    (:rout, "fans giving up"),
+    (:flea_market, "the flea market"),
+  )
+
+  town = Town { events: [Event { what, from: at(19, 0), until: at(19, 4) }] }
+  expect text_of(Board.new(town)).contains("False leads: {title} at 19:00")
+}
+
+test "each notice is marked on the bar for its own story, and on no other" {
+  (headline, bar) = each(
+    (Headline.raining, "Raining"),
+    (:dry_again, "Raining"),
+    (:trains_stopped, "Trains stopped"),
+    (:trains_moving, "Trains stopped"),
+    (:game_ended_early, "Game ended early"),
+    (:sale_on, "Sale on"),
+  )
+
+  var board = Board.new(Town {})
+  board.post(headline, at(19, 0))
+  page = text_of(board)
+  marked = page.lines().filter(line => line.contains("✓") or line.contains("✗"))
+  expect marked.size == 1 and marked[0].starts_with(" {bar} ")
 }

@@ -353,3 +353,29 @@ test "a week that's played by its keys earns what the same notices do" (seed: In
     expect player.app.week == direct
   }
 }
+
+test "each hint in the guide has the mark of the clue that it's about" {
+  var player = Player.on(:guide)
+  screen = player.screen()
+  for hint in [
+    "☂ Rain wets",
+    "† It's dry",
+    "■ A train",
+    "» Station to Buses",
+    "» Buses to Station",
+    "§ At half-time",
+    "§ A flood",
+    "$ There's a sale",
+  ] {
+    expect screen.contains(hint)
+  }
+}
+
+test "the kiosk shows the game's times, which tell an early end from a usual one" {
+  var player = Player.new()
+  expect player.screen().contains("Half-time 19:20, full time 20:25")
+}
+
+test "an evening takes about five minutes" {
+  expect 5m <= App.new(1).tick_period() * (hours.closing - hours.opening) < 6m
+}
