@@ -144,10 +144,11 @@ test "each piece of news reaches the concourse while it would still pay to post 
   expect_word_in_time(town, Crowd.new(town, edit rng).arrivals(0, hours.closing - 1))
 }
 
-// A search found two thin weeks. In 11957, a shower sends just two wet umbrellas from beyond
-// the Park in time. In 64066, one ends so late that no rolled umbrella comes down before closing.
+// Searches found some thin weeks. A shower sends just two wet umbrellas from beyond the Park in
+// time in 11957, and just one in 332132. In 64066 and 340734 a shower ends shortly before closing,
+// and in the second only three dry people get down in time.
 test "so does all the news of a real week" {
-  var week = Week.new(each(0, 1, 11957, 64066))
+  var week = Week.new(each(0, 1, 11957, 64066, 332132, 340734))
   for _ in Day.all {
     week.open_tomorrow()
     while week.evening.now < hours.closing - 1 { week.evening.tick() }
