@@ -3,9 +3,17 @@
 ## Open questions
 - Should it be possible to win half the regulars without looking? A true notice costs nothing, so a
   player can keep posting "Dry again" and "Trains moving", answer a wrong verdict with the opposite,
-  and start again 34 minutes later. Over 500 weeks that earned 17 to 56 goodwill, where watching
-  earned 88 to 125. It's far behind, as rule 7 asks, but usually wins four or five regulars. The
-  scoring has been left alone. Charging for a notice that isn't news would be one way to stop it.
+  and start again about half an hour later. The best such play that's been found averages 38
+  goodwill, where watching earns about 100. It's far behind, as rule 7 asks, but usually wins four or
+  five regulars, and six in one week of 25. The scoring has been left alone. Charging for a notice
+  that isn't news would be one way to stop it.
+- Should each piece of news be sure to send witnesses? The crowd is random, so rule 7 rests on
+  chance. All million weeks that the game picks for itself have enough, but on Friday of
+  `--seed 4041158` only two people show that a late shower has ended, where the tests ask for three.
+  The alternative is to send a few people down at every change.
+- Should a regular have to walk back to their haunt? SPEC.md asks only for the walk down. Here they
+  can set off again eight minutes after reaching the concourse, which for one remark in ten is too
+  soon to have crossed it and walked back. Allowing for that would mean fewer and later remarks.
 - SPEC.md doesn't say how long a game lasts, or whether it's kept. Here it's one week of five
   evenings, and nothing is saved.
 - It doesn't say what a wrong notice costs. Here it costs goodwill, and can lose a regular, since

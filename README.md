@@ -50,7 +50,7 @@ regulars to win, the first at 3 goodwill and the last at 80.
   was going on where and when they set off. Nobody arrives sooner than the walk from there.
 - The evening hands the screen those who have arrived, all of them and nobody else.
 - A remark is heard only from someone who is a regular at that moment, and is in front of the kiosk.
-  No regular passes it with a remark unheard during opening hours.
+  No regular passes it with a remark unheard during opening hours. Showing it is only tested.
 - When the floor picks someone out by name, it's the name of a regular.
 
 ### Notices
@@ -65,31 +65,35 @@ regulars to win, the first at 3 goodwill and the last at 80.
   from the nearest place where that news can be seen.
 - While a headline stays true, waiting to post it never earns more.
 - Goodwill counts each verdict once, from four minutes after the notice or from closing. Nothing
-  asks the evening about goodwill or regulars at a time that's still to come. The next evening
-  starts with the total, or with 0 if that's negative.
+  asks the evening about goodwill or regulars at a time that's still to come. A week starts with 0,
+  and each later evening with the total so far, or with 0 if that's negative.
 
 ## Where the proofs stop
 They take these on trust, and tests check each of them:
 - Where each happening can be seen, and how long each walk is.
 - Which events make each headline true.
-- The path that a person takes across the floor.
-- That a remark's words mean what its topic is.
+- That anyone comes down at all, which stairway they make for, and their path across the floor.
+- That a remark's words mean what its topic is, and say nothing untrue besides. The tests know only
+  a list of phrases, so a new wording needs a reader too.
 
 They also end where drawing begins, apart from the names above, and don't say that the program never
 panics. The board checks at run time that nothing is posted after closing.
 
 ## What's only tested
 - That the floor and the tally show just the people and clues that are there, that only regulars
-  have faces, and that a remark appears as its speaker is drawn at the kiosk.
+  have faces, and that a remark appears as its speaker is drawn at the kiosk, or soon after if
+  others are talking, and stays for at least one of the town's minutes.
 - That nothing on the screen gives away a verdict before it's back, or the town before closing.
-- That the town is consistent, and that regulars do come down with something to say.
+- That the town is consistent, that a train or a crowd that's due never goes missing before its
+  cause, and that each regular does come down with something to say.
 - That each piece of news reaches the concourse in time to be posted. The crowd is random, so this
   is very likely and not certain.
 - That watching beats guessing, with simple players on a few weeks each. A careful watcher wins all
   eight regulars. Posting everything wins none, and posting the safest headlines on a timer wins two
   at most. But a player who never looks, and uses the verdicts to find the showers and stoppages,
-  wins four or five, with about a third of a watcher's goodwill. Better blind play isn't ruled out.
-- The keys, the report and the other screens.
+  usually wins four or five, with about a third of a watcher's goodwill. Better blind play isn't
+  ruled out.
+- The seed, the keys, the report and the other screens.
 
 ## The code
 | Files in src/ | What they have |

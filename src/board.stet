@@ -79,7 +79,7 @@ pub fn Board.is_checking(self, headline: Headline, now: Tick) -> Bool {
   @notices.any(notice => notice.headline == headline and now < notice.checked)
 }
 
-// Does nothing while the same headline is being checked, so a held key can't run up penalties.
+// Does nothing while the same headline is being checked, so a held key posts once for each verdict.
 pub fn Board.post(edit self, headline: Headline, now: Tick) {
   require now < hours.closing
 

@@ -134,8 +134,8 @@ fn departures(town: Town, time: Tick, edit rng: Rng) -> List<Passerby> {
   people
 }
 
-// A customer comes down soon after something happens at their haunt, unless they're still on
-// their way back from the last visit.
+// A customer comes down soon after something happens at their haunt, but doesn't set off until
+// eight minutes after they last reached the concourse.
 fn visits(town: Town, customer: Regular, edit rng: Rng) -> List<Passerby> {
   claim every person in result { is_honest(person, town) }
 
