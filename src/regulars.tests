@@ -107,7 +107,7 @@ test "whatever a remark says beyond its topic was true too" (seed: Int) {
         expect not has_lookalike(remark.about, town, time)
       }
 
-      if says_any(remark, ["so far", "yet"]) { expect not town.has_begun(:rain, time) }
+      if town.has_begun(:rain, time) { expect not says_any(remark, ["so far", "yet"]) }
       if says_any(remark, ["dry", "no rain", "let up", "stopped raining"]) {
         expect not town.is_on(:rain, time)
       }

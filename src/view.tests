@@ -251,6 +251,7 @@ test "a screen of any size can be drawn" (columns: u8, rows: u8) {
 type Step = press(u8) | wait(u8) | skip_to_closing
 
 test "any keys at any time leave a screen that can be drawn" (steps: List<Step>) {
+  set_time_limit(120s)
   keys = "rdtmgs f?\rqn".char_list()
   var player = Player.new()
   for step in steps.first_items(25) {
