@@ -1,14 +1,14 @@
 // A Session runs the view with no terminal.
 import random
 import ./evening { Evening }
-import ./hours { at }
+import ./hours { Tick, at }
 import ./town { Event, Happening, Town }
 import ./week { Week }
 
 type Player { app: App, session: ui.Session = ui.Session.new((80, 24)) }
 
-fn Player.new() -> Player {
-  var player = Player { app: App.new(1) }
+fn Player.new(seed: Int = 1) -> Player {
+  var player = Player { app: App.new(seed) }
   _ = player.press("\r")
   player
 }
@@ -302,10 +302,12 @@ fn Player.on(page: Page) -> Player {
   player
 }
 
-fn Player.skip_to_closing(edit self) {
-  while not @app.week.evening.is_over() { @app.week.evening.tick() }
-  _ = @frame()
+fn Player.skip_to(edit self, time: Tick) -> Text {
+  while @app.week.evening.now < time { @app.week.evening.tick() }
+  @screen()
 }
+
+fn Player.skip_to_closing(edit self) { _ = @skip_to(hours.closing) }
 
 test "on any page and at any size, it takes q and then y to end a week in progress" (
   page: Page,
@@ -379,4 +381,29 @@ test "the kiosk shows the game's times, which tell an early end from a usual one
 
 test "an evening takes about five minutes" {
   expect 5m <= App.new(1).tick_period() * (hours.closing - hours.opening) < 6m
+}
+
+// A player on Monday of --seed 3, who has pressed those keys at those times. It rains from 18:22 to
+// 18:48 and from 20:02 to 20:31, there are sales from 18:13 and 19:42, and the trains never stop.
+fn Player.after(presses: [(Str, Tick)]) -> Player {
+  var player = Player.new(3)
+  for (key, time) in presses {
+    _ = player.skip_to(time)
+    _ = player.press(key)
+  }
+
+  player
+}
+
+// What the report's chart has on that bar, in the cell for that time.
+fn chart_cell(screen: Str, bar: Str, time: Tick) -> Char {
+  row = screen.lines().first_where(line => line.starts_with(" {bar} ")) else panic("no bar")
+  row.char_list()[18 + (time - hours.opening) / (3 * hours.minute)]
+}
+
+test "the chart shows a wrong notice, though a true one followed it in the same cell" {
+  var player = Player.after([("r", at(18, 0)), ("d", at(18, 1))])
+  screen = player.skip_to(hours.closing)
+  expect screen.contains("Wrong notices: 1, for -2 goodwill")
+  expect chart_cell(screen, "Raining", at(18, 0)) == '✗'
 }
