@@ -74,3 +74,38 @@ test "each notice is marked on the bar for its own story, and on no other" {
   marked = page.lines().filter(line => line.contains("✓") or line.contains("✗"))
   expect marked.size == 1 and marked[0].starts_with(" {bar} ")
 }
+
+// An evening on which any headline may be posted at any tick, about once in `gap` ticks.
+fn posted_at_random(seed: Int, gap: Int) -> Board {
+  var rng = random.new(seed)
+  var board = Board.new(schedule.plan(edit rng, 7))
+  for time in hours.opening..hours.closing {
+    if rng.below(gap) == 0 { board.post(Headline.all[rng.below(Headline.all.size)], time) }
+  }
+
+  board
+}
+
+// From the top of the chart down.
+const stories: List<List<Headline>> = [
+  [:raining, :dry_again],
+  [:trains_stopped, :trains_moving],
+  [:game_ended_early],
+  [:sale_on],
+]
+
+test "each cell of the chart has the mark of the worst notice in it, or none" (seed: Int) {
+  board = posted_at_random(seed, each(1, 10, 100))
+  page = text_of(board)
+  for index, story in stories {
+    for cell, mark in page.lines()[3 + index].char_list()[18..78] {
+      from = at(18, 3 * cell)
+      notices = board.notices.filter(notice => {
+        story.has(notice.headline) and from <= notice.posted < from + 3 * minute
+      })
+
+      expect (mark == '✗') == notices.any(notice => notice.verdict is :wrong)
+      expect (mark is '✗' | '✓') == not notices.is_empty()
+    }
+  }
+}
