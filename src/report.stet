@@ -3,7 +3,7 @@ import extra/tui { Frame, Run, Style }
 import ./board { Notice }
 import ./counter
 import ./hours { Tick, minute }
-import ./news { Headline, News }
+import ./news { Headline, News, Verdict }
 import ./schedule
 import ./stage
 import ./town { Town }
@@ -20,6 +20,16 @@ const bars: List<(Headline, Headline?, tui.Color)> = [
   (:game_ended_early, none, :blue),
   (:sale_on, none, :magenta),
 ]
+
+// How the chart shows a notice, from best to worst.
+table Mark | symbol: Str {
+  right    | "✓"
+  wrong    | "✗"
+}
+
+fn mark_of(verdict: Verdict) -> Mark {
+  if verdict is :wrong { :wrong } else { :right }
+}
 
 pub fn draw(edit frame: Frame, town: Town, notices: [Notice]) {
   draw_chart(edit frame, town, notices)
@@ -52,10 +62,11 @@ fn draw_chart(edit frame: Frame, town: Town, notices: [Notice]) {
       frame.put(column_of(time), row, text, style)
     }
 
-    for notice in notices {
+    // Notices can share a cell, so the worst is drawn last, where nothing can hide it.
+    for notice in notices.sorted_by(notice => Int(mark_of(notice.verdict))) {
       if notice.headline != headline and some(notice.headline) != opposite { continue }
-      mark = if notice.verdict is :wrong { "✗" } else { "✓" }
-      frame.put(column_of(notice.posted), row, mark, counter.verdict_style(notice.verdict))
+      symbol = mark_of(notice.verdict).symbol
+      frame.put(column_of(notice.posted), row, symbol, counter.verdict_style(notice.verdict))
     }
   }
 }
