@@ -1,23 +1,7 @@
 # Notes
 
 ## Open questions
-- Should it be possible to win half the regulars without looking? A true notice costs nothing, so a
-  player can keep posting "Dry again" and "Trains moving", answer a wrong verdict with the opposite,
-  and start again about half an hour later. The best such play that's been found averages 38
-  goodwill, where watching earns about 100. It's far behind, as rule 7 asks, but usually wins four or
-  five regulars, and six in one week of 25. The scoring has been left alone. Charging for a notice
-  that isn't news would be one way to stop it.
-- Should each piece of news be sure to send witnesses? The crowd is random, so rule 7 rests on
-  chance. All million weeks that the game picks for itself have enough, but on Friday of
-  `--seed 4041158` only two people show that a late shower has ended, where the tests ask for three.
-  The alternative is to send a few people down at every change.
-- Should a regular have to walk back to their haunt? SPEC.md asks only for the walk down. Here they
-  can set off again eight minutes after reaching the concourse, which for one remark in ten is too
-  soon to have crossed it and walked back. Allowing for that would mean fewer and later remarks.
-- SPEC.md doesn't say how long a game lasts, or whether it's kept. Here it's one week of five
-  evenings, and nothing is saved.
-- It doesn't say what a wrong notice costs. Here it costs goodwill, and can lose a regular, since
-  otherwise posting everything all the time would be the best way to play.
+None.
 
 ## Rules that must always hold
 1. **No clue is made up.** Every umbrella, scarf, bag, suitcase, runner and remark comes from
@@ -29,14 +13,21 @@
 4. **The same news never pays twice.**
 5. **Being right and early always pays, and nothing else does.** Sooner never pays less than later.
 6. **Only my regulars talk to me,** and only as they pass the kiosk.
-7. **Watching beats guessing.** Every piece of news can be spotted in time, and posting blindly
-   gets me nowhere near what watching does.
+7. **Watching beats guessing.** Over many weeks, no player who never looks averages a fifth of a
+   careful watcher's goodwill, and the watcher wins all eight regulars. Every piece of news can be
+   spotted in time, unless by rare chance too few witnesses come down.
+8. **My first true report of a change never costs me anything.** Any other true notice costs
+   exactly 1.
+9. **If a notice was wrong, the report's chart has a ✗ in its cell.**
 
 ## Other rules
 - A verdict comes back four of the town's minutes after the notice, or at closing if that's sooner.
-  Until then, the key for that headline does nothing.
-- News is a change. A second shower is new news, and "Dry again" before any rain is true but earns
-  nothing. A true notice that's late or repeated costs nothing.
+  Until then, nothing shows what it earned or cost, and the key for that headline does nothing, for
+  free. A key that's held past the verdict posts again, and that notice is judged like any other.
+- News is a change. A second shower is new news, and "Dry again" before any rain is "true, not
+  news". A wrong notice doesn't make a later true one "posted before".
+- The report's chart marks a wrong notice ✗, one that cost 1 with =, and any other ✓. Where notices
+  share a cell, ✗ goes before =, and = before ✓. Its "Not news" counts all that cost 1.
 - A lucky guess is a correct notice, even if no clue has arrived yet.
 - A game ends early only if it's called off. Once it has, that stays true all evening.
 - A regular is lost if goodwill falls below what won them, and can be won back.
@@ -44,6 +35,8 @@
 - Umbrellas show the weather when a person set off. The Station and the Store are indoors, and one
   person in five has no umbrella.
 - A remark is about what the regular saw as they set off, so it may be out of date, but never a lie.
+- Only a regular's walk down takes its full time. They may be back at their haunt sooner than they
+  could have walked there.
 - Each line of talk stays up for at least one of the town's minutes. When more than two come
   together, the later ones wait their turn, unless the kiosk closes first.
 - There are more false leads each evening, from two on Monday to seven on Friday.
