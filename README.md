@@ -41,8 +41,10 @@ A week is five evenings of about five minutes each, and isn't saved. After each 
 what was really going on.
 
 A correct notice earns 3 goodwill within 5 of the town's minutes, 2 within 10 and 1 within 20. Those
-minutes start when a clue could first have walked to you. A wrong notice costs 2. There are eight
-regulars to win, the first at 3 goodwill and the last at 80.
+minutes start when a clue could first have walked to you. After that it earns nothing, but is free.
+A wrong notice costs 2. A true one that isn't news costs 1, whether it has been so all evening or
+you've posted that news before. There are eight regulars to win, the first at 3 goodwill and the
+last at 80.
 
 ## What's proved
 ### Clues and remarks
@@ -57,7 +59,7 @@ regulars to win, the first at 3 goodwill and the last at 80.
 - A notice is always taken, with the time on the clock, unless the kiosk has closed or the same
   headline was posted in the last four minutes. Time passing never changes a notice or its verdict.
 - A notice is marked wrong exactly if its headline was false at the time that it was posted, in the
-  same town that the clues came from. A wrong one costs 2, and a true one never costs anything.
+  same town that the clues came from. A wrong one costs 2.
 - A notice earns nothing if the same headline was posted earlier that evening and has stayed true
   since.
 - A notice earns goodwill exactly if it's the first to report a change in the town, which still
@@ -90,8 +92,7 @@ panics. The board checks at run time that nothing is posted after closing.
   is very likely and not certain.
 - That watching beats guessing, with simple players on a few weeks each. A careful watcher wins all
   eight regulars. Posting everything wins none, and posting the safest headlines on a timer wins two
-  at most. But a player who never looks, and uses the verdicts to find the showers and stoppages,
-  usually wins four or five, with about a third of a watcher's goodwill. Better blind play isn't
+  at most. Using the verdicts to find the showers and stoppages wins none. Better blind play isn't
   ruled out.
 - The seed, the keys, the report and the other screens.
 

@@ -67,7 +67,7 @@ fn watch(edit evening: Evening, edit beliefs: Set<Headline>) {
   for headline in posts { evening.post(headline) }
 }
 
-// A true notice costs nothing, so posting what's usually so works as an alarm for its opposite.
+// Posting what's usually so works as an alarm for its opposite, at a cost of 1 each time.
 fn probe(edit evening: Evening, usual: Headline, opposite: Headline, rest: Int) {
   if evening.notices().last_where(notice => notice.headline == usual) is some(last) {
     if evening.now < last.checked { return }
@@ -96,20 +96,12 @@ test "the safest guesses win two regulars at most" {
 }
 
 // A shower or a stoppage lasts 20 to 35 minutes, so after a rest of 34 its end is usually news.
-// README.md reports this player's results, so the test fails if they get better or worse.
-test "probing with verdicts wins four or five regulars, but under half of a watcher's goodwill" {
-  seed = each(200..208)
-  probed = goodwill_after_a_week(:prober(34), seed)
-  expect 4 <= regulars.won_by(probed).size <= 5
-  expect 2 * probed < goodwill_after_a_week(:watcher, seed)
+test "probing with verdicts wins nobody" {
+  expect goodwill_after_a_week(:prober(34), each(200..208)) < 0
 }
 
-test "probing with a shorter or a longer rest is also under half of a watcher's goodwill" {
-  seed = each(200..203)
-  watched = goodwill_after_a_week(:watcher, seed)
-  for rest in [4, 20, 30, 40] {
-    expect 2 * goodwill_after_a_week(:prober(rest), seed) < watched
-  }
+test "nor does probing with a shorter or a longer rest" {
+  expect goodwill_after_a_week(:prober(each(4, 20, 30, 40)), each(200..203)) < 0
 }
 
 fn is_evidence(person: Passerby, headline: Headline) -> Bool {

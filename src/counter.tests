@@ -43,8 +43,8 @@ test "each verdict is shown with what it earned" {
     "early +2",
     "just in time +1",
     "true, but late",
-    "posted before",
-    "true, not news",
+    "posted before -1",
+    "true, not news -1",
     "wrong -2",
   ]
 }

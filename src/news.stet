@@ -18,14 +18,18 @@ pub table Verdict | goodwill: Int | title: Str {
   early           | 2             | "early"
   in_time         | 1             | "just in time"
   late            | 0             | "true, but late"
-  repeated        | 0             | "posted before"
-  not_news        | 0             | "true, not news"
+  repeated        | -1            | "posted before"
+  not_news        | -1            | "true, not news"
   wrong           | -2            | "wrong"
 }
 
-// A wrong notice costs 2, and a true one never costs anything.
+// A wrong notice costs 2, one that isn't news costs 1, and no other costs anything.
 claim every verdict: Verdict {
-  if verdict is :wrong { verdict.goodwill == -2 } else { verdict.goodwill >= 0 }
+  match verdict {
+    :wrong => verdict.goodwill == -2
+    :repeated | :not_news => verdict.goodwill == -1
+    :scoop | :early | :in_time | :late => verdict.goodwill >= 0
+  }
 }
 
 pub fn Headline.is_true(self, town: Town, time: Tick) -> Bool {

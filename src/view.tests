@@ -2,6 +2,7 @@
 import random
 import ./evening { Evening }
 import ./hours { Tick, at }
+import ./news { Verdict }
 import ./town { Event, Happening, Town }
 import ./week { Week }
 
@@ -25,6 +26,10 @@ fn Player.frame(edit self) -> Frame {
 }
 
 fn Player.screen(edit self) -> Text { @frame().text() }
+
+fn Player.verdicts(self) -> List<Verdict> {
+  @app.week.evening.notices().map(notice => notice.verdict)
+}
 
 fn Player.tick(edit self) {
   @session.advance(@app.tick_period())
@@ -121,6 +126,27 @@ test "nothing on the screen gives a verdict away before it's back" {
   expect players[1].screen().contains("no longer trusts") == (goodwill == 3)
 }
 
+// A game that was called off before opening is no news, and one called off a minute after it is.
+test "nor does anything show sooner that a notice isn't news" {
+  var players = [at(17, 59), at(18, 1)].map(time => {
+    Player.during([Event { what: :called_off, from: time, until: time }], 3)
+  })
+
+  for edit player in players {
+    _ = player.wait(2)
+    _ = player.press("g")
+  }
+
+  for _ in 0..4 * hours.minute {
+    expect players[0].frame().runs() == players[1].frame().runs()
+    for edit player in players { player.tick() }
+  }
+
+  screen = players[0].screen()
+  expect screen.contains("true, not news -1") and screen.contains("no longer trusts")
+  expect players[1].screen().contains("a scoop! +3")
+}
+
 test "an early notice wins a regular, who walks by and says what she saw" {
   var player = Player.during([
     Event { what: :sale, from: at(18, 0) + 1, until: at(18, 30) },
@@ -209,14 +235,14 @@ test "a notice can be posted while the game is paused, and its verdict waits too
   expect player.wait(4).contains("18:06 a scoop! +3")
 }
 
-test "a repeated notice says so, and earns nothing" {
+test "a repeated notice says so, and costs 1" {
   var player = Player.during([shower])
   _ = player.wait(6)
   _ = player.press("r")
   _ = player.wait(4)
   _ = player.press("r")
   screen = player.wait(4)
-  expect screen.contains("18:10 posted before") and screen.contains("Goodwill 3 ")
+  expect screen.contains("18:10 posted before -1") and screen.contains("Goodwill 2 ")
 }
 
 test "holding a key down posts one notice" {
@@ -224,6 +250,19 @@ test "holding a key down posts one notice" {
   _ = player.press("ssssssss")
   screen = player.wait(4)
   expect screen.contains("18:00 wrong -2") and screen.contains("Goodwill -2")
+}
+
+test "a key that's held past the verdict posts again, and pays for it" {
+  var player = Player.during([shower])
+  _ = player.skip_to(at(18, 6))
+  while player.app.week.evening.now < at(18, 11) {
+    _ = player.press("r")
+    player.tick()
+  }
+
+  expect player.verdicts() == [:scoop, :repeated]
+  expect player.skip_to(at(18, 14) - 1).contains("Goodwill 3 ")
+  expect player.skip_to(at(18, 14)).contains("Goodwill 2 ")
 }
 
 test "each headline has its own key" {
@@ -374,6 +413,12 @@ test "each hint in the guide has the mark of the clue that it's about" {
   }
 }
 
+test "the guide gives both costs" {
+  var player = Player.on(:guide)
+  page = player.screen().words().list().join(" ")
+  expect page.contains("A wrong one costs 2. A true one costs 1 if")
+}
+
 test "the kiosk shows the game's times, which tell an early end from a usual one" {
   var player = Player.new()
   expect player.screen().contains("Half-time 19:20, full time 20:25")
@@ -404,6 +449,74 @@ fn chart_cell(screen: Str, bar: Str, time: Tick) -> Char {
 test "the chart shows a wrong notice, though a true one followed it in the same cell" {
   var player = Player.after([("r", at(18, 0)), ("d", at(18, 1))])
   screen = player.skip_to(hours.closing)
-  expect screen.contains("Wrong notices: 1, for -2 goodwill")
+  expect screen.contains("Goodwill -3 ") and screen.contains("Wrong notices: 1, for -2 goodwill")
   expect chart_cell(screen, "Raining", at(18, 0)) == '✗'
+}
+
+test "what has been so all evening costs 1, once its verdict is back" {
+  var player = Player.after([("m", at(18, 1)), ("m", at(18, 3))])
+  expect player.skip_to(at(18, 4)).contains("Goodwill 0 ")
+  checked = player.skip_to(at(18, 6))
+  expect checked.contains("18:01 true, not news -1") and checked.contains("Goodwill -1 ")
+
+  screen = player.skip_to(hours.closing)
+  expect screen.contains("Goodwill -1 ") and screen.contains("Wrong notices: none")
+
+  tuesday = player.press("\r")
+  expect tuesday.contains("Tuesday 18:00") and tuesday.contains("Goodwill 0 ")
+}
+
+test "posting a scoop again can lose the regular that it won" {
+  var player = Player.after([("s", at(18, 16))])
+  won = player.skip_to(at(18, 22))
+  expect won.contains("18:16 a scoop! +3")
+  expect won.contains("18:20 Mrs. Ito, who comes from the Park, is now a regular.")
+
+  _ = player.press("s")
+  waiting = player.skip_to(at(18, 26) - 1)
+  expect waiting.contains("Goodwill 3   Regulars 1/8") and not waiting.contains("no longer trusts")
+  lost = player.skip_to(at(18, 26))
+  expect lost.contains("18:22 posted before -1") and lost.contains("Goodwill 2   Regulars 0/8")
+  expect lost.contains("18:26 Mrs. Ito no longer trusts your notices.")
+
+  screen = player.skip_to(hours.closing)
+  expect screen.contains("18:13  Sale on             posted 2 min later    a scoop! +3")
+}
+
+test "a late first report is free, but a second isn't" {
+  var player = Player.after([("s", at(20, 7))])
+  late = player.skip_to(at(20, 12))
+  expect late.contains("20:07 true, but late") and late.contains("Goodwill 0 ")
+  _ = player.press("s")
+  expect player.skip_to(at(20, 16)).contains("20:12 posted before -1")
+
+  screen = player.skip_to(hours.closing)
+  expect screen.contains("Goodwill -1 ")
+}
+
+test "neither a wrong notice nor an earlier shower makes a true one a repeat" {
+  var player = Player.after([("r", at(18, 0)), ("r", at(18, 25)), ("r", at(20, 5))])
+  screen = player.skip_to(hours.closing)
+  expect player.verdicts() == [:wrong, :scoop, :scoop] and screen.contains("Goodwill 4 ")
+}
+
+test "the old weather costs 1 just before a change, and the new is still a scoop" {
+  var player = Player.after([("d", at(18, 21)), ("r", at(18, 23))])
+  screen = player.skip_to(hours.closing)
+  expect player.verdicts() == [:not_news, :scoop] and screen.contains("Goodwill 2 ")
+}
+
+test "a late notice is free after a wrong one, and doesn't hide it" {
+  var player = Player.after([("d", at(18, 46)), ("r", at(18, 47))])
+  screen = player.skip_to(hours.closing)
+  expect player.verdicts() == [:wrong, :late] and screen.contains("Goodwill -2 ")
+  expect chart_cell(screen, "Raining", at(18, 46)) == '✗'
+}
+
+test "a repeat that's still being checked is charged at closing, and carried over" {
+  var player = Player.after([("d", at(20, 34)), ("d", at(20, 58))])
+  expect player.skip_to(hours.closing - 1).contains("Goodwill 3 ")
+  expect player.skip_to(hours.closing).contains("Goodwill 2 ")
+  tuesday = player.press("\r")
+  expect tuesday.contains("Tuesday 18:00") and tuesday.contains("Goodwill 2   Regulars 0/8")
 }
