@@ -38,7 +38,7 @@ It needs a UTF-8 terminal of at least 80 by 24.
 | `?`, Enter, `q` | Read the guide, go on from a page, or quit |
 
 A week is five evenings of about five minutes each, and isn't saved. After each one, a report shows
-what was really going on.
+what was really going on. Its chart marks a wrong notice ✗, one that wasn't news =, and any other ✓.
 
 A correct notice earns 3 goodwill within 5 of the town's minutes, 2 within 10 and 1 within 20. Those
 minutes start when a clue could first have walked to you. After that it earns nothing, but is free.

@@ -11,7 +11,9 @@ import ./town { Town }
 const chart_row = 2
 const chart_column = 18
 const ticks_per_cell = 3 * minute
+const legend_row = 7
 const news_row = 8
+const not_news_column = 41
 
 // The chart has a bar for each of these, which also carries the notices that it's over.
 const bars: List<(Headline, Headline?, tui.Color)> = [
@@ -22,17 +24,21 @@ const bars: List<(Headline, Headline?, tui.Color)> = [
 ]
 
 // How the chart shows a notice, from best to worst.
-table Mark | symbol: Str {
-  right    | "✓"
-  wrong    | "✗"
+table Mark | symbol: Str | meaning: Str {
+  news     | "✓"         | "first true report"
+  not_news | "="         | "true, but not news"
+  wrong    | "✗"         | "wrong"
 }
 
-fn mark_of(verdict: Verdict) -> Mark {
-  if verdict is :wrong { :wrong } else { :right }
+table mark_of(verdict: Verdict) -> Mark {
+  :scoop or :early or :in_time or :late => :news
+  :repeated or :not_news                => :not_news
+  :wrong                                => :wrong
 }
 
 pub fn draw(edit frame: Frame, town: Town, notices: [Notice]) {
   draw_chart(edit frame, town, notices)
+  draw_legend(edit frame)
 
   all_news = news.all_in(town)
   for index, item in all_news { draw_news(edit frame, news_row + index, town, item, notices) }
@@ -43,7 +49,8 @@ pub fn draw(edit frame: Frame, town: Town, notices: [Notice]) {
     row += 1
   }
 
-  frame.put_row(1, row, mistakes(notices))
+  frame.put_row(1, row, mistakes("Wrong notices", :wrong, notices))
+  frame.put_row(not_news_column, row, mistakes("Not news", :not_news, notices))
 }
 
 fn column_of(time: Tick) -> Int { chart_column + (time - hours.opening) / ticks_per_cell }
@@ -68,6 +75,14 @@ fn draw_chart(edit frame: Frame, town: Town, notices: [Notice]) {
       symbol = mark_of(notice.verdict).symbol
       frame.put(column_of(notice.posted), row, symbol, counter.verdict_style(notice.verdict))
     }
+  }
+}
+
+fn draw_legend(edit frame: Frame) {
+  frame.put(chart_column, legend_row, "", stage.plain)
+  for mark in Mark.all {
+    frame.append(mark.symbol, stage.plain)
+    frame.append(" {mark.meaning}   ", stage.muted)
   }
 }
 
@@ -99,10 +114,10 @@ fn false_leads(town: Town) -> List<Run> {
   labeled("False leads", texts.join(", "))
 }
 
-fn mistakes(notices: [Notice]) -> List<Run> {
-  wrong = notices.filter(notice => notice.verdict is :wrong)
-  cost = wrong.sum(notice => notice.verdict.goodwill)
-  labeled("Wrong notices", if wrong.is_empty() { "" } else { "{wrong.size}, for {cost} goodwill" })
+fn mistakes(label: Str, mark: Mark, notices: [Notice]) -> List<Run> {
+  marked = notices.filter(notice => mark_of(notice.verdict) == mark)
+  cost = marked.sum(notice => notice.verdict.goodwill)
+  labeled(label, if marked.is_empty() { "" } else { "{marked.size}, for {cost} goodwill" })
 }
 
 fn labeled(label: Str, text: Str) -> List<Run> {

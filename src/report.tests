@@ -25,15 +25,16 @@ test "the report sets each piece of news beside the notice that broke it" {
   board.post(:raining, at(20, 9))
 
   lines = text_of(board).lines().map(line => copy line.trim())
-  expect lines[3] == "Raining          ···✗······▒▒▒▒▒▒▒▒▒▒···✓················▒✓▒✓▒▒▒▒▒▒··········"
-  expect lines[8..15] == [
+  expect lines[3] == "Raining          ···✗······▒▒▒▒▒▒▒▒▒▒···✓················▒✓▒=▒▒▒▒▒▒··········"
+  expect lines[7..15] == [
+    "✓ first true report   = true, but not news   ✗ wrong",
     "18:30  Raining             missed",
     "19:00  Dry again           posted 9 min later    early +2",
     "20:00  Raining             posted 3 min later    a scoop! +3",
     "20:30  Dry again           missed",
     "",
     "False leads: the fountain show at 18:05",
-    "Wrong notices: 1, for -2 goodwill",
+    "Wrong notices: 1, for -2 goodwill       Not news: 1, for -1 goodwill",
   ]
 }
 
@@ -71,7 +72,7 @@ test "each notice is marked on the bar for its own story, and on no other" {
   var board = Board.new(Town {})
   board.post(headline, at(19, 0))
   page = text_of(board)
-  marked = page.lines().filter(line => line.contains("✓") or line.contains("✗"))
+  marked = page.lines()[3..7].filter(line => line.chars.any(cell => cell is '✓' | '=' | '✗'))
   expect marked.size == 1 and marked[0].starts_with(" {bar} ")
 }
 
@@ -105,7 +106,47 @@ test "each cell of the chart has the mark of the worst notice in it, or none" (s
       })
 
       expect (mark == '✗') == notices.any(notice => notice.verdict is :wrong)
-      expect (mark is '✗' | '✓') == not notices.is_empty()
+      expect (mark is '✗' | '=') == notices.any(notice => notice.verdict.goodwill < 0)
+      expect (mark is '✗' | '=' | '✓') == not notices.is_empty()
     }
   }
+}
+
+test "the report's last line counts every notice that cost something" (seed: Int) {
+  board = posted_at_random(seed, each(1, 10))
+  wrong = board.notices.count(notice => notice.verdict.goodwill == -2)
+  stale = board.notices.count(notice => notice.verdict.goodwill == -1)
+  page = text_of(board)
+  expect page.lines()[..stage.rows - 1].any(line => {
+    line.starts_with(" Wrong notices: {wrong}, for -{2 * wrong} goodwill  ")
+      and line.trim().ends_with("  Not news: {stale}, for -{stale} goodwill")
+  })
+}
+
+// Nine pieces of news are the most that an evening has, and seven are the most false leads.
+test "the longest report fits, with every key held all evening" {
+  var events: List<Event> = [Event { what: :called_off, from: at(19, 0), until: at(19, 22) }]
+  for hour in [18, 20] {
+    for what in [Happening.rain, :stoppage] {
+      events.push(Event { what, from: at(hour, 10), until: at(hour, 40) })
+    }
+  }
+
+  for index in 0..7 {
+    events.push(Event {
+      what: :long_meeting,
+      from: at(19, 5 * index),
+      until: at(19, 5 * index + 4),
+    })
+  }
+
+  var board = Board.new(Town { events })
+  for time in hours.opening..hours.closing {
+    for headline in Headline.all { board.post(headline, time) }
+  }
+
+  lines = text_of(board).lines().map(line => copy line.trim())
+  expect lines[16].starts_with("20:40  Trains moving")
+  expect lines[18..22].join(" ").count("a meeting that overran at 19:") == 7
+  expect lines[22] == "Wrong notices: 150, for -300 goodwill   Not news: 111, for -111 goodwill"
 }

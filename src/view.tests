@@ -450,6 +450,7 @@ test "the chart shows a wrong notice, though a true one followed it in the same 
   var player = Player.after([("r", at(18, 0)), ("d", at(18, 1))])
   screen = player.skip_to(hours.closing)
   expect screen.contains("Goodwill -3 ") and screen.contains("Wrong notices: 1, for -2 goodwill")
+  expect screen.contains("Not news: 1, for -1 goodwill")
   expect chart_cell(screen, "Raining", at(18, 0)) == '✗'
 }
 
@@ -461,6 +462,8 @@ test "what has been so all evening costs 1, once its verdict is back" {
 
   screen = player.skip_to(hours.closing)
   expect screen.contains("Goodwill -1 ") and screen.contains("Wrong notices: none")
+  expect screen.contains("Not news: 1, for -1 goodwill")
+  expect chart_cell(screen, "Trains stopped", at(18, 0)) == '='
 
   tuesday = player.press("\r")
   expect tuesday.contains("Tuesday 18:00") and tuesday.contains("Goodwill 0 ")
@@ -492,18 +495,22 @@ test "a late first report is free, but a second isn't" {
 
   screen = player.skip_to(hours.closing)
   expect screen.contains("Goodwill -1 ")
+  expect chart_cell(screen, "Sale on", at(20, 7)) == '✓'
+  expect chart_cell(screen, "Sale on", at(20, 12)) == '='
 }
 
 test "neither a wrong notice nor an earlier shower makes a true one a repeat" {
   var player = Player.after([("r", at(18, 0)), ("r", at(18, 25)), ("r", at(20, 5))])
   screen = player.skip_to(hours.closing)
   expect player.verdicts() == [:wrong, :scoop, :scoop] and screen.contains("Goodwill 4 ")
+  expect screen.contains("Not news: none")
 }
 
 test "the old weather costs 1 just before a change, and the new is still a scoop" {
   var player = Player.after([("d", at(18, 21)), ("r", at(18, 23))])
   screen = player.skip_to(hours.closing)
   expect player.verdicts() == [:not_news, :scoop] and screen.contains("Goodwill 2 ")
+  expect chart_cell(screen, "Raining", at(18, 23)) == '='
 }
 
 test "a late notice is free after a wrong one, and doesn't hide it" {
