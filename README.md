@@ -90,11 +90,22 @@ panics. The board checks at run time that nothing is posted after closing.
   cause, and that each regular does come down with something to say.
 - That each piece of news reaches the concourse in time to be posted. The crowd is random, so this
   is very likely and not certain.
-- That watching beats guessing, with simple players on a few weeks each. A careful watcher wins all
-  eight regulars. Posting everything wins none, and posting the safest headlines on a timer wins two
-  at most. Using the verdicts to find the showers and stoppages wins none. Better blind play isn't
-  ruled out.
+- That watching beats guessing, with the players below on 20 weeks. A careful watcher wins all eight
+  regulars, and none who never looks averages a fifth of its goodwill. Better blind play isn't ruled
+  out.
 - The seed, the keys, the report and the other screens.
+
+## Playing blind
+These are the players in src/balance.tests, measured on seeds 0 to 1,999. Only the first ever looks.
+
+| Player | Average goodwill | Best week | Regulars |
+|-|-:|-:|-|
+| A careful watcher | 102 | 124 | All eight, every week |
+| "Dry again" and "Trains moving" at 19:05 and 20:35, and again 7 minutes after a wrong verdict | 7.8 | 27 | Usually one or two, and four at most |
+| The same, but again after 3 minutes, or at once | 7.9, 6.3 | 27 | Usually one or two, and four at most |
+| Those two headlines every 60, 30 or 10 minutes | -5, -9, -33 | 6 | Almost never one |
+| Those two until one is wrong, then its opposite, and a rest of 4 to 40 minutes | -56 to -109 | -34 | None |
+| Every headline every 60, 20 or 4 minutes | -20, -64, -398 | -9 | None |
 
 ## The code
 | Files in src/ | What they have |

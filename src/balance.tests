@@ -3,7 +3,7 @@ import random
 import ./board { Board }
 import ./crowd { Clue, Crowd, Passerby }
 import ./evening { Evening }
-import ./hours { minute }
+import ./hours { at, minute }
 import ./news { Headline }
 import ./places { Place }
 import ./regulars
@@ -18,6 +18,9 @@ type Player =
   | guesser(List<Headline>, Int)
   // Never looks either, but learns from verdicts. After a wrong one, rests for that many minutes.
   | prober(Int)
+  // Posts "Dry again" and "Trains moving" at 19:05 and 20:35, when a shower or a stoppage has
+  // usually just ended. Tries again that many minutes after a wrong verdict comes back.
+  | timekeeper(Int)
 
 fn goodwill_after_a_week(player: Player, seed: Int) -> Int {
   var week = Week.new(seed)
@@ -33,6 +36,10 @@ fn goodwill_after_a_week(player: Player, seed: Int) -> Int {
         :prober(rest) => {
           probe(edit week.evening, :dry_again, :raining, rest)
           probe(edit week.evening, :trains_moving, :trains_stopped, rest)
+        }
+        :timekeeper(rest) => {
+          keep_time(edit week.evening, :dry_again, rest)
+          keep_time(edit week.evening, :trains_moving, rest)
         }
       }
 
@@ -80,6 +87,21 @@ fn probe(edit evening: Evening, usual: Headline, opposite: Headline, rest: Int) 
   evening.post(usual)
 }
 
+fn keep_time(edit evening: Evening, headline: Headline, rest: Int) {
+  is_retry = evening.notices().last_where(notice => notice.headline == headline) is some(last)
+    and last.verdict is :wrong
+    and evening.now == last.checked + rest * minute
+  if is_retry or [at(19, 5), at(20, 35)].has(evening.now) { evening.post(headline) }
+}
+
+// These are the ones in README.md.
+fn blind_players() -> List<Player> {
+  [0, 3, 7].map(rest => Player.timekeeper(rest))
+    + [10, 30, 60].map(interval => Player.guesser([:dry_again, :trains_moving], interval))
+    + [4, 20, 30, 34, 40].map(rest => Player.prober(rest))
+    + [4, 20, 60].map(interval => Player.guesser(Headline.all, interval))
+}
+
 test "a careful watcher wins every regular" {
   expect regulars.won_by(goodwill_after_a_week(:watcher, each(0..8))).size == 8
 }
@@ -102,6 +124,21 @@ test "probing with verdicts wins nobody" {
 
 test "nor does probing with a shorter or a longer rest" {
   expect goodwill_after_a_week(:prober(each(4, 20, 30, 40)), each(200..203)) < 0
+}
+
+fn goodwill_of_many_weeks(player: Player) -> Int {
+  List.filled_by(20, index => goodwill_after_a_week(player, 300 + index)).sum()
+}
+
+test "no player who never looks averages a fifth of a watcher's goodwill" {
+  set_time_limit(120s)
+  watched = goodwill_of_many_weeks(:watcher)
+  for player in blind_players() { expect 5 * goodwill_of_many_weeks(player) < watched }
+}
+
+// README.md reports this player's results, so the test fails if they get better or worse.
+test "posting at 19:05 and 20:35 averages about 8 goodwill" {
+  expect 6 * 20 <= goodwill_of_many_weeks(:timekeeper(7)) <= 10 * 20
 }
 
 fn is_evidence(person: Passerby, headline: Headline) -> Bool {
