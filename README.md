@@ -60,8 +60,9 @@ last at 80.
   headline was posted in the last four minutes. Time passing never changes a notice or its verdict.
 - A notice is marked wrong exactly if its headline was false at the time that it was posted, in the
   same town that the clues came from. A wrong one costs 2.
-- A notice earns nothing if the same headline was posted earlier that evening and has stayed true
-  since.
+- The first true report of a change never costs anything, however late it is. Any other true notice
+  costs exactly 1: either its headline has been true all evening, or it was posted earlier and has
+  stayed true since. So the same news never pays twice.
 - A notice earns goodwill exactly if it's the first to report a change in the town, which still
   holds, within 20 minutes beyond the walk. It then earns 3, 2 or 1, by the scale above. The walk is
   from the nearest place where that news can be seen.
@@ -93,7 +94,9 @@ panics. The board checks at run time that nothing is posted after closing.
 - That watching beats guessing, with the players below on 20 weeks. A careful watcher wins all eight
   regulars, and none who never looks averages a fifth of its goodwill. Better blind play isn't ruled
   out.
-- The seed, the keys, the report and the other screens.
+- That each cell of the report's chart has the mark of the worst notice in it, so that a wrong one
+  always shows as ✗, and that the longest report fits 80 by 24.
+- The seed, the keys, the rest of the report and the other screens.
 
 ## Playing blind
 These are the players in src/balance.tests, measured on seeds 0 to 1,999. Only the first ever looks.

@@ -27,14 +27,27 @@ pub type Board { pub readonly town: Town, pub readonly notices: List<Notice> = [
     notice.checked == min(notice.posted + 4 * minute, hours.closing)
   }
 
-  // The same news never pays twice.
+  // The same news never pays twice, and it's never free to post it again.
   claim every later in 0..@notices.size {
     every earlier in 0..later {
-      if @notices[later].verdict.goodwill > 0 {
+      if @notices[later].verdict.goodwill >= 0 {
         is_other_news(@town, @notices[earlier], @notices[later].headline, @notices[later].posted)
       }
     }
   }
+
+  // Nobody is charged for the truth, unless it had been so all evening or they'd already said so.
+  claim every later, notice in @notices {
+    if notice.verdict.goodwill < 0 and notice.headline.is_true(@town, notice.posted) {
+      is_so_all_evening(@town, notice.headline, notice.posted) or any earlier in 0..later {
+        not is_other_news(@town, @notices[earlier], notice.headline, notice.posted)
+      }
+    }
+  }
+
+spec fn is_so_all_evening(town: Town, headline: Headline, now: Tick) -> Bool {
+  every time in hours.opening..=now { headline.is_true(town, time) }
+}
 
 // Either the earlier notice said something else, or it has been false at some time since.
 spec fn is_other_news(town: Town, earlier: Notice, headline: Headline, now: Tick) -> Bool {
@@ -58,6 +71,23 @@ spec fn is_first_and_early(board: Board, headline: Headline, now: Tick) -> Bool 
   }
 }
 
+// It's news, however old, and it hasn't been posted.
+spec fn is_first_report(board: Board, headline: Headline, now: Tick) -> Bool {
+  any broke: Tick {
+    is_news_from(headline, board.town, broke, now)
+      and every notice in board.notices { notice.headline != headline or notice.posted < broke }
+  }
+}
+
+// The first true report of a change is free, any other true notice costs 1, and a false one 2.
+spec fn is_charged_fairly(board: Board, headline: Headline, now: Tick, verdict: Verdict) -> Bool {
+  if is_first_report(board, headline, now) {
+    verdict.goodwill >= 0
+  } else {
+    verdict.goodwill == if headline.is_true(board.town, now) { -1 } else { -2 }
+  }
+}
+
 // That headline was posted less than four minutes ago.
 pub spec fn awaits_verdict(board: Board, headline: Headline, now: Tick) -> Bool {
   any notice in board.notices {
@@ -65,12 +95,14 @@ pub spec fn awaits_verdict(board: Board, headline: Headline, now: Tick) -> Bool 
   }
 }
 
-// The board has gained just that notice, which pays exactly if it's first and early.
+// The board has gained just that notice, which pays exactly if it's first and early, and costs
+// exactly if it isn't a first report.
 pub spec fn adds_notice(before: Board, after: Board, headline: Headline, now: Tick) -> Bool {
   after.notices.last() is some(notice)
     and after.notices == before.notices + [notice]
     and (notice.headline, notice.posted) == (headline, now)
     and (notice.verdict.goodwill > 0) == is_first_and_early(before, headline, now)
+    and is_charged_fairly(before, headline, now, notice.verdict)
 }
 
 pub fn Board.new(town: Town) -> Board { Board { town } }
@@ -99,8 +131,9 @@ pub fn Board.post(edit self, headline: Headline, now: Tick) {
 fn Board.judge(self, headline: Headline, now: Tick) -> Verdict {
   claim (result is :wrong) == not headline.is_true(@town, now)
   claim (result.goodwill > 0) == is_first_and_early(self, headline, now)
+  claim is_charged_fairly(self, headline, now, result)
   claim if result.goodwill > 0 { is_on_scale(@town, headline, now, result) }
-  claim if result.goodwill > 0 {
+  claim if result.goodwill >= 0 {
     every notice in @notices { is_other_news(@town, notice, headline, now) }
   }
 
