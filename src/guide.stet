@@ -11,8 +11,8 @@ const introduction = "You keep a kiosk underground, and you can't leave it. Watc
 const scoring =
   "A notice is judged by the town at the moment that you post it. Beyond the walk, you "
     + "have 5 minutes for +3 goodwill, 10 for +2 and 20 for +1. A wrong one costs 2. A true one "
-    + "costs 1 if nothing has changed, or if you've posted that news before. "
-    + "Goodwill wins regulars, who tell you what they've seen."
+    + "costs 1 if it's been so all evening, or if you've posted that news before. Goodwill "
+    + "wins regulars, who tell you what they've seen."
 
 const hints: List<(Clue, Text)> = [
   (:wet_umbrella, "Rain wets all but the Station and Store. The fountain wets only the Park."),
