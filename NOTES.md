@@ -14,11 +14,14 @@ None.
 5. **Being right and early always pays, and nothing else does.** Sooner never pays less than later.
 6. **Only my regulars talk to me,** and only as they pass the kiosk.
 7. **Watching beats guessing.** Over many weeks, no player who never looks averages a fifth of a
-   careful watcher's goodwill, and the watcher wins all eight regulars. Every piece of news can be
-   spotted in time, unless by rare chance too few witnesses come down.
+   careful watcher's goodwill. The watcher wins all eight regulars in at least 19 weeks of 20, and
+   a player who reads only the tally in under half. Every piece of news can be spotted in time,
+   unless by rare chance too few witnesses come down.
 8. **My first true report of a change never costs me anything.** Any other true notice costs
    exactly 1.
 9. **If a notice was wrong, the report's chart has a ✗ in its cell.**
+10. **The tally never tells a rush's news from its lookalike.** Had any rush been the other, the
+    tally would have been the same all evening, mark for mark, the regulars' marks included.
 
 ## Other rules
 - A verdict comes back four of the town's minutes after the notice, or at closing if that's sooner.
@@ -39,7 +42,23 @@ None.
   could have walked there.
 - Each line of talk stays up for at least one of the town's minutes. When more than two come
   together, the later ones wait their turn, unless the kiosk closes first.
-- There are more false leads each evening, from two on Monday to seven on Friday.
+- There are more false leads each evening, from two on Monday to seven on Friday, besides the
+  rushes' lookalikes.
+- From its first evening, "Fire alarm", "Coach canceled" and "Swan loose" each have three rushes an
+  evening, one starting from 5 to 25 past each hour. Eight to ten people set off within four
+  minutes. Each rush is news with a chance of 2 in 5, and its headline is then true for 30 minutes.
+- Rushes come on top of a seed's other events, and may overlap them, even another meeting that
+  overran. They change nobody else who comes down, except for the regulars.
+- A regular who is away when a rush starts at their haunt tells of it on their next trip, if that's
+  within its 30 minutes. Like any trip, one about a rush can make them miss something brief.
+- Before its first evening, a headline isn't on the board or the chart, and its key does nothing.
+  That evening opens with a page about it, which only Enter leaves. The guide has all three from
+  the start.
+- The board shows what each headline's latest notice earned, or … while it's being checked. The
+  newest verdict is also given in words, and of several that come back together, that's the one
+  posted last.
+- A report that's too long for one page has its chart on each, and its false leads and mistakes on
+  the last. The guide and each report open at their first page.
 - Quitting a week in progress with `q` asks first, at any size of terminal. Ctrl-C doesn't.
-- Notices can be posted while the game is paused. The town also waits while the guide or the
-  question about quitting is open, and while the terminal is too small.
+- Notices can be posted while the game is paused. The town also waits while the guide, the page
+  about a new headline or the question about quitting is open, and while the terminal is too small.
