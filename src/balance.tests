@@ -1,19 +1,26 @@
 // Plays whole weeks with simple players, to see that watching is what wins.
 import random
+import extra/tui { Frame }
 import ./board { Board }
+import ./counter
 import ./crowd { Clue, Crowd, Passerby }
 import ./evening { Evening }
-import ./hours { at, minute }
+import ./figures
+import ./floor
+import ./hours { Tick, at, minute }
 import ./news { Headline }
 import ./places { Place }
 import ./regulars
 import ./schedule
+import ./stage
 import ./town { Town }
 import ./week { Day, Week }
 
 type Player =
   // Reads the clues as the guide says to, and sees only what the screen could show.
   | watcher
+  // Reasons in the same way, but from the tally and the clock alone.
+  | tally_reader
   // Posts each of these headlines at that interval in minutes, without looking.
   | guesser(List<Headline>, Int)
   // Never looks either, but learns from verdicts. After a wrong one, rests for that many minutes.
@@ -30,6 +37,7 @@ fn goodwill_after_a_week(player: Player, seed: Int) -> Int {
     while not week.evening.is_over() {
       match player {
         :watcher => watch(edit week.evening, edit beliefs)
+        :tally_reader => read_tally(edit week.evening, edit beliefs)
         :guesser(headlines, interval) => if week.evening.now % (interval * minute) == 0 {
           for headline in headlines { week.evening.post(headline) }
         }
@@ -50,25 +58,76 @@ fn goodwill_after_a_week(player: Player, seed: Int) -> Int {
   week.evening.goodwill()
 }
 
-fn count(people: [Passerby], clue: Clue, from: [Place], to: [Place] = Place.all) -> Int {
-  people.count(person => person.clues.has(clue) and from.has(person.from) and to.has(person.to))
+// A clue, and the stairway that it came down.
+type Sighting = (Clue, Place)
+
+fn count(seen: [Sighting], clue: Clue, from: [Place]) -> Int {
+  seen.count(sighting => sighting.0 == clue and from.has(sighting.1))
 }
+
+// The floor shows that someone isn't going to a place once they're walking away from its stairway,
+// or have left by another.
+fn is_seen_to_avoid(person: Passerby, place: Place, now: Tick) -> Bool {
+  here = floor.spot(person, now) else return person.to != place
+  (here.column - person.from.column) * (here.column - place.column) > 0
+}
+
+fn count_avoiding(evening: Evening, clue: Clue, from: Place, place: Place) -> Int {
+  evening.passersby(evening.now - floor.longest_crossing).count(person => {
+    person.clues.has(clue) and person.from == from and is_seen_to_avoid(person, place, evening.now)
+  })
+}
+
+// When the fans who left at half-time may be among those of the last three minutes.
+fn is_snack_time(now: Tick) -> Bool { at(19, 26) <= now < at(19, 42) }
 
 fn watch(edit evening: Evening, edit beliefs: Set<Headline>) {
   seen = evening.passersby(evening.now - 3 * minute)
+    .flat_map(person => person.clues.map(clue => (clue, person.from)))
+  is_exodus = if is_snack_time(evening.now) {
+    count_avoiding(evening, :scarf, :stadium, :store) >= 5
+  } else {
+    count(seen, :scarf, [:stadium]) >= 5
+  }
+
+  act_on(seen, is_exodus, edit evening, edit beliefs)
+}
+
+// The marks in the last three minutes of the tally, as it's drawn.
+fn tally_marks(evening: Evening) -> List<Sighting> {
+  var frame = Frame.new((stage.columns, stage.rows)), seen = List<Sighting>()
+  counter.draw(edit frame, evening)
+  screen = frame.text()
+  for index, row in screen.lines()[14..20] {
+    for mark in row.char_list()[25..33] {
+      clue = Clue.all.first_where(clue => figures.mark(clue) == "{mark}") else continue
+      seen.push((clue, Place.all[index]))
+    }
+  }
+
+  seen
+}
+
+fn read_tally(edit evening: Evening, edit beliefs: Set<Headline>) {
+  seen = tally_marks(evening)
+  is_exodus = count(seen, :scarf, [:stadium]) >= 4 and not is_snack_time(evening.now)
+  act_on(seen, is_exodus, edit evening, edit beliefs)
+}
+
+fn act_on(seen: [Sighting], is_exodus: Bool, edit evening: Evening, edit beliefs: Set<Headline>) {
   is_wet = count(seen, :wet_umbrella, [:buses, :offices]) > 0
   is_clearing = count(seen, :rolled_umbrella, [:park, :buses]) > 0
   has_luggage = count(seen, :suitcase, [:station]) > 0
-  is_rush = count(seen, :running, [:station], [:buses]) >= 3
-  is_exodus = count(seen, :scarf, [:stadium], [:station]) >= 5 and evening.now < schedule.full_time
+  is_detour = count(seen, :running, [:station]) >= 3
+  is_early_exodus = is_exodus and evening.now < schedule.full_time
   has_bags = count(seen, :bag, [:store]) > 0
 
   var posts = List<Headline>()
   if is_wet and not is_clearing and beliefs.add(:raining) { posts.push(:raining) }
   if is_clearing and not is_wet and beliefs.swap_remove(:raining) { posts.push(:dry_again) }
-  if is_rush and not has_luggage and beliefs.add(:trains_stopped) { posts.push(:trains_stopped) }
+  if is_detour and not has_luggage and beliefs.add(:trains_stopped) { posts.push(:trains_stopped) }
   if has_luggage and beliefs.swap_remove(:trains_stopped) { posts.push(:trains_moving) }
-  if is_exodus and beliefs.add(:game_ended_early) { posts.push(:game_ended_early) }
+  if is_early_exodus and beliefs.add(:game_ended_early) { posts.push(:game_ended_early) }
   if has_bags and beliefs.add(:sale_on) { posts.push(:sale_on) }
   if not has_bags { _ = beliefs.swap_remove(:sale_on) }
   for headline in posts { evening.post(headline) }
@@ -104,6 +163,20 @@ fn blind_players() -> List<Player> {
 
 test "a careful watcher wins every regular" {
   expect regulars.won_by(goodwill_after_a_week(:watcher, each(0..8))).size == 8
+}
+
+test "the watcher can't tell where a fan is going until they're past the Store's stairs" {
+  fan = Passerby { from: :stadium, to: :station, set_off: 0, arrival: 0, clues: [:scarf] }
+  for now in 0..floor.longest_crossing {
+    is_past = (floor.spot(fan, now)?.column else 0) < Place.store.column
+    expect is_seen_to_avoid(fan, :store, now) == is_past
+    expect not is_seen_to_avoid(Passerby { ..fan, to: :store }, :store, now)
+  }
+}
+
+test "the tally gives away most of the rain, trains, game and sales" {
+  set_time_limit(120s)
+  expect goodwill_of_many_weeks(:tally_reader) >= 90 * 20
 }
 
 test "posting everything wins nobody" {
