@@ -1,9 +1,10 @@
 // Draws what the player has at hand behind the counter, below the concourse.
 import extra/tui { Frame, Style }
+import ./board { Notice }
 import ./crowd { Clue, Passerby }
 import ./evening { Evening }
 import ./figures
-import ./hours
+import ./hours { Tick }
 import ./news { Headline, Verdict }
 import ./places { Place }
 import ./stage
@@ -11,6 +12,10 @@ import ./stage
 const top_row = 13
 const notices_column = 37
 const legend_row = 22
+
+// The headlines fill two columns. This has where each begins, and the room that it has for a title.
+const board_columns = [(notices_column, 17), (60, 15)]
+const board_rows = 5
 
 // The tally is a strip of cells for each stairway, which covers the last ten minutes.
 const tally_column = 9
@@ -30,6 +35,7 @@ pub fn draw(edit frame: Frame, evening: Evening) {
   frame.put(0, top_row, "─".repeat(stage.columns), stage.muted)
   draw_tally(edit frame, evening)
   draw_notices(edit frame, evening)
+  draw_newest_verdict(edit frame, evening)
   draw_legend(edit frame)
 }
 
@@ -69,23 +75,39 @@ fn draw_legend(edit frame: Frame) {
   }
 }
 
-// Each headline has a row, with its key and what became of it the last time that it was posted.
+// Each headline has its key, and what it earned the last time that it was posted.
 fn draw_notices(edit frame: Frame, evening: Evening) {
   frame.put(notices_column - 1, top_row, " Post a notice ", stage.strong)
   for index, headline in Headline.all {
-    frame.put(notices_column, top_row + 1 + index, "{key(headline)} ", stage.warm)
-    frame.append(headline.title.pad_end(17), stage.plain)
+    (column, title_width) = board_columns[index / board_rows]
+    frame.put(column, top_row + 1 + index % board_rows, "{key(headline)} ", stage.warm)
+    frame.append(headline.title.pad_end(title_width), stage.plain)
 
     notice = evening.notices().last_where(posted => posted.headline == headline) else continue
-    frame.append("{hours.text(notice.posted)} ", stage.muted)
     if evening.now < notice.checked {
-      frame.append("being checked…", stage.muted)
+      frame.append(" …", stage.plain)
     } else {
-      is_fresh = evening.now < notice.checked + 2 * hours.minute
-      style = Style { ..verdict_style(notice.verdict), reverse: is_fresh }
-      frame.append(verdict_text(notice.verdict), style)
+      amount = stage.signed(notice.verdict.goodwill)
+      frame.append(amount.pad_start(2), notice_style(notice, evening.now))
     }
   }
+
+  if evening.notices().any(notice => evening.now < notice.checked) {
+    stage.put_right(edit frame, top_row, " … being checked ", stage.plain)
+  }
+}
+
+// Verdicts come back in the order that their notices were posted.
+fn draw_newest_verdict(edit frame: Frame, evening: Evening) {
+  notice = evening.notices().last_where(posted => posted.checked <= evening.now) else return
+  frame.put(notices_column, top_row + 1 + board_rows, "{notice.headline.title} ", stage.plain)
+  frame.append("{hours.text(notice.posted)} ", stage.muted)
+  frame.append(verdict_text(notice.verdict), notice_style(notice, evening.now))
+}
+
+fn notice_style(notice: Notice, now: Tick) -> Style {
+  is_fresh = now < notice.checked + 2 * hours.minute
+  Style { ..verdict_style(notice.verdict), reverse: is_fresh }
 }
 
 pub fn verdict_text(verdict: Verdict) -> Text {

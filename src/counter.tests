@@ -1,5 +1,4 @@
 import random
-import ./hours { Tick }
 import ./schedule
 
 // In the order of the legend.

@@ -95,11 +95,41 @@ test "the legend names every clue" {
 test "a verdict comes back four minutes later, and is for the time of posting" {
   var player = Player.during([shower])
   _ = player.wait(18)
-  expect player.press("r").contains("Raining          18:18 being checked")
+  expect player.press("r").contains("r Raining           …")
   waiting = player.wait(3)
-  expect waiting.contains("being checked") and waiting.contains("Goodwill 0")
+  expect waiting.contains("… being checked") and waiting.contains("Goodwill 0")
   checked = player.wait(1)
-  expect checked.contains("18:18 just in time +1") and checked.contains("Goodwill 1")
+  expect checked.contains("Raining 18:18 just in time +1") and checked.contains("Goodwill 1")
+  expect checked.contains("r Raining          +1") and not checked.contains("…")
+}
+
+// The part of the screen that has the notice board.
+fn board_of(screen: Str) -> List<Text> {
+  screen.lines()[14..20].map(line => copy line.cut_text("│").1?.trim() else "")
+}
+
+test "the board has each headline's latest amount, and the newest verdict in words" {
+  var player = Player.during([Event { what: :rain, from: at(18, 5), until: at(19, 0) }])
+  _ = player.skip_to(at(18, 30))
+  _ = player.press("rsm")
+  _ = player.skip_to(at(18, 33))
+  _ = player.press("g")
+  expect board_of(player.skip_to(at(18, 34))) == [
+    "r Raining           0  s Sale on        -2",
+    "d Dry again",
+    "t Trains stopped",
+    "m Trains moving    -1",
+    "g Game ended early  …",
+    "Trains moving 18:30 true, not news -1",
+  ]
+}
+
+test "the newest verdict stays up while its headline is checked again" {
+  var player = Player.during([])
+  _ = player.press("s")
+  _ = player.wait(4)
+  screen = player.press("s")
+  expect screen.contains("s Sale on         …") and screen.contains("Sale on 18:00 wrong -2")
 }
 
 // In these towns the game ends with nobody there to see it, so the same people pass in both, and
@@ -230,7 +260,7 @@ test "a notice can be posted while the game is paused, and its verdict waits too
   var player = Player.during([shower])
   _ = player.wait(6)
   _ = player.press(" r")
-  expect player.wait(5).contains("Raining          18:06 being checked")
+  expect player.wait(5).contains("r Raining           …")
   _ = player.press(" ")
   expect player.wait(4).contains("18:06 a scoop! +3")
 }
