@@ -8,6 +8,7 @@ pub data App {
   is_confirming_quit: Bool = false,
   is_paused: Bool = false,
   is_fast: Bool = false,
+  report_page: Int = 0,
   // The player has read the last evening's report.
   is_finished: Bool = false,
 }
@@ -31,5 +32,6 @@ pub fn App.leave_report(edit self) {
 
   @is_finished = @week.tomorrow() is none
   @is_fast = false
+  @report_page = 0
   @week.open_tomorrow()
 }

@@ -36,21 +36,31 @@ table mark_of(verdict: Verdict) -> Mark {
   :wrong                                => :wrong
 }
 
-pub fn draw(edit frame: Frame, town: Town, notices: [Notice]) {
+type Row = List<Run>
+
+pub fn page_count(town: Town, notices: [Notice]) -> Int { pages(town, notices).size }
+
+pub fn draw(edit frame: Frame, town: Town, notices: [Notice], page: Int = 0) {
   draw_chart(edit frame, town, notices)
   draw_legend(edit frame)
+  for index, row in pages(town, notices)[page] { frame.put_row(1, news_row + index, row) }
+}
 
-  all_news = news.all_in(town)
-  for index, item in all_news { draw_news(edit frame, news_row + index, town, item, notices) }
+// What goes between the chart and the keys. The summary stays in one piece, on the last page.
+fn pages(town: Town, notices: [Notice]) -> List<List<Row>> {
+  room = stage.rows - 1 - news_row
+  news_rows = news.all_in(town).map(item => describe(item, town, notices))
+  summary = tui.wrap(false_leads(town), stage.columns - 2) + [mistakes(notices)]
 
-  var row = news_row + all_news.size + 1
-  for line in tui.wrap(false_leads(town), stage.columns - 2) {
-    frame.put_row(1, row, line)
-    row += 1
+  var filled: List<List<Row>> = news_rows.chunks(room).map(rows => copy rows)
+  if edit filled.last() is some(last) and last.size + 1 + summary.size <= room {
+    last.push([])
+    last += summary
+  } else {
+    filled.push(summary)
   }
 
-  frame.put_row(1, row, mistakes("Wrong notices", :wrong, notices))
-  frame.put_row(not_news_column, row, mistakes("Not news", :not_news, notices))
+  filled
 }
 
 fn column_of(time: Tick) -> Int { chart_column + (time - hours.opening) / ticks_per_cell }
@@ -86,15 +96,22 @@ fn draw_legend(edit frame: Frame) {
   }
 }
 
-fn draw_news(edit frame: Frame, row: Int, town: Town, item: News, notices: [Notice]) {
-  frame.put(1, row, "{hours.text(item.broke)}  ", stage.muted)
-  frame.append(item.headline.title.pad_end(20), stage.plain)
-  notice = notices.first_where(notice => is_about(notice, item, town))
-    else return frame.append("missed", stage.muted)
+fn describe(item: News, town: Town, notices: [Notice]) -> Row {
+  row: Row = [
+    Run { text: "{hours.text(item.broke)}  ", style: stage.muted },
+    Run { text: item.headline.title.pad_end(20) },
+  ]
 
+  notice = notices.first_where(notice => is_about(notice, item, town))
+    else return row + [Run { text: "missed", style: stage.muted }]
   delay = (notice.posted - item.broke) / minute
-  frame.append("posted {delay} min later".pad_end(22), stage.plain)
-  frame.append(counter.verdict_text(notice.verdict), counter.verdict_style(notice.verdict))
+  row + [
+    Run { text: "posted {delay} min later".pad_end(22) },
+    Run {
+      text: counter.verdict_text(notice.verdict),
+      style: counter.verdict_style(notice.verdict),
+    },
+  ]
 }
 
 fn is_about(notice: Notice, item: News, town: Town) -> Bool {
@@ -104,7 +121,7 @@ fn is_about(notice: Notice, item: News, town: Town) -> Bool {
 }
 
 // Clouds that did bring rain weren't a false lead.
-fn false_leads(town: Town) -> List<Run> {
+fn false_leads(town: Town) -> Row {
   leads = town.events.filter(event => {
     schedule.red_herrings.has(event.what)
       and not (event.what is :clouds and town.is_on(:rain, event.until))
@@ -114,13 +131,19 @@ fn false_leads(town: Town) -> List<Run> {
   labeled("False leads", texts.join(", "))
 }
 
-fn mistakes(label: Str, mark: Mark, notices: [Notice]) -> List<Run> {
+fn mistakes(notices: [Notice]) -> Row {
+  wrong = total("Wrong notices", :wrong, notices)
+  gap = not_news_column - 1 - wrong.sum(run => run.text.size)
+  wrong + [Run { text: " ".repeat(gap) }] + total("Not news", :not_news, notices)
+}
+
+fn total(label: Str, mark: Mark, notices: [Notice]) -> Row {
   marked = notices.filter(notice => mark_of(notice.verdict) == mark)
   cost = marked.sum(notice => notice.verdict.goodwill)
   labeled(label, if marked.is_empty() { "" } else { "{marked.size}, for {cost} goodwill" })
 }
 
-fn labeled(label: Str, text: Str) -> List<Run> {
+fn labeled(label: Str, text: Str) -> Row {
   [
     Run { text: "{label}: ", style: stage.strong },
     Run { text: if text.is_empty() { "none" } else { text } },

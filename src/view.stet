@@ -40,11 +40,17 @@ fn handle_events(edit app: App) {
     if is_any_pressed([:enter, :escape, :char(' '), :char('?')]) { app.is_reading_guide = false }
   } else if ui.is_pressed(:char('?')) {
     app.is_reading_guide = true
-  } else if not app.week.evening.is_over() {
+  } else if app.week.evening.revealed_town() is some(town) {
+    turn_page(edit app.report_page, report.page_count(town, app.week.evening.notices()))
+    if ui.is_pressed(:enter) { app.leave_report() }
+  } else {
     keep_kiosk(edit app)
-  } else if ui.is_pressed(:enter) {
-    app.leave_report()
   }
+}
+
+fn turn_page(edit page: Int, count: Int) {
+  if ui.is_pressed(:left) and page > 0 { page -= 1 }
+  if ui.is_pressed(:right) and page < count - 1 { page += 1 }
 }
 
 fn is_any_pressed(keys: [tui.Key]) -> Bool { keys.any(key => ui.is_pressed(key)) }
@@ -92,15 +98,23 @@ fn draw(edit frame: Frame, app: App) {
     farewell.draw(edit frame, app.week)
     stage.put_keys(edit frame, [("q", "quit")])
   } else if evening.revealed_town() is some(town) {
-    report.draw(edit frame, town, evening.notices())
+    report.draw(edit frame, town, evening.notices(), app.report_page)
     next = if app.week.tomorrow() is some(day) { "open on {day.title}" } else { "end the week" }
     stage.put_keys(edit frame, [("enter", next), ("q", "quit")])
+    draw_page_number(edit frame, app.report_page, report.page_count(town, evening.notices()))
   } else {
     concourse.draw(edit frame, evening)
     counter.draw(edit frame, evening)
     talk.draw(edit frame, evening)
     draw_footer(edit frame)
   }
+}
+
+// This goes on from the keys in the last row.
+fn draw_page_number(edit frame: Frame, page: Int, count: Int) {
+  if count == 1 { return }
+  frame.append("← →", stage.warm)
+  frame.append(" turn the page ({page + 1} of {count})", stage.plain)
 }
 
 fn draw_header(edit frame: Frame, app: App) {

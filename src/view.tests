@@ -6,6 +6,9 @@ import ./news { Verdict }
 import ./town { Event, Happening, Town }
 import ./week { Week }
 
+const left: Text = "\x1b[D"
+const right: Text = "\x1b[C"
+
 type Player { app: App, session: ui.Session = ui.Session.new((80, 24)) }
 
 fn Player.new(seed: Int = 1) -> Player {
@@ -321,11 +324,11 @@ type Step = press(u8) | wait(u8) | skip_to_closing
 
 test "any keys at any time leave a screen that can be drawn" (steps: List<Step>) {
   set_time_limit(120s)
-  keys = "rdtmgs f?\rqn".char_list()
+  keys = "rdtmgs f?\rqn".char_list().map(key => "{key}") + [left, right]
   var player = Player.new()
   for step in steps.first_items(25) {
     screen = match step {
-      :press(choice) => player.press("{keys[choice % keys.size]}")
+      :press(choice) => player.press(keys[choice % keys.size])
       :wait(minutes) => player.wait(minutes % 3)
       :skip_to_closing => {
         player.skip_to_closing()
@@ -556,4 +559,40 @@ test "a repeat that's still being checked is charged at closing, and carried ove
   expect player.skip_to(hours.closing).contains("Goodwill 2 ")
   tuesday = player.press("\r")
   expect tuesday.contains("Tuesday 18:00") and tuesday.contains("Goodwill 2   Regulars 0/8")
+}
+
+// A player who is looking at the report of an evening with that many sales.
+fn Player.after_sales(count: Int) -> Player {
+  var player = Player.during(List.filled_by(count, index => {
+    Event { what: :sale, from: at(18, 1 + 2 * index), until: at(18, 2 + 2 * index) }
+  }))
+
+  player.skip_to_closing()
+  player
+}
+
+test "a report of any length can be read in full, a page at a time" {
+  count = each(0..32)
+  var player = Player.after_sales(count)
+  pages = Set.of([player.screen(), player.press(right), player.press(right)]).keys()
+  expect pages.sum(page => page.count("missed")) == count
+  expect pages.all(page => page.contains("first true report") and page.contains("q quit"))
+  expect pages[0].contains("turn the page") == (count > 12)
+  last = pages[pages.size - 1]
+  expect last.contains("False leads: none") and last.contains("Wrong notices: none")
+}
+
+test "the report's pages turn both ways, and stop at each end" {
+  var player = Player.after_sales(20)
+  first = player.screen()
+  expect first.contains("(1 of 2)") and player.press(left) == first
+  second = player.press(right)
+  expect second.contains("(2 of 2)") and player.press(right) == second
+  expect player.press("??") == second and player.press(left) == first
+}
+
+test "Enter leaves the report from a later page, and the next report opens at its first" {
+  var player = Player.after_sales(20)
+  expect player.press(right + "\r").contains("Tuesday 18:00")
+  expect player.skip_to(hours.closing).contains("Tuesday 21:00") and player.app.report_page == 0
 }
