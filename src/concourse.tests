@@ -2,7 +2,7 @@ import random
 import ./crowd { Clue, Passerby }
 import ./floor { Spot }
 import ./hours
-import ./schedule
+import ./helpers { busy_town }
 import ./town { Town }
 
 fn picture(evening: Evening) -> Text {
@@ -31,7 +31,7 @@ fn walkers(evening: Evening) -> List<(Passerby, Spot)> {
 // of them by posting the same headline over and over.
 fn watch(seed: Int, look: fn(Evening, Str)) {
   var rng = random.new(seed)
-  var evening = Evening.new(schedule.plan(edit rng, 7), edit rng, 80)
+  var evening = Evening.new(busy_town(edit rng), edit rng, 80)
   while not evening.is_over() {
     evening.post(:sale_on)
     if evening.now % 29 == 0 { look(evening, picture(evening)) }

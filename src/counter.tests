@@ -1,5 +1,8 @@
 import random
-import ./schedule
+import ./helpers { busy_town }
+import ./hours { at }
+import ./rushes
+import ./town { Event, Town }
 
 // In the order of the legend.
 const marks = "☂†§$■»"
@@ -16,7 +19,7 @@ fn cell_of(time: Tick, now: Tick) -> Int { 23 - (now / 5 - time / 5) }
 
 test "each cell of the tally shows just who came down that stairway at that time" (seed: Int) {
   var rng = random.new(seed)
-  var evening = Evening.new(schedule.plan(edit rng, 7), edit rng)
+  var evening = Evening.new(busy_town(edit rng), edit rng)
   while not evening.is_over() {
     var frame = Frame.new((stage.columns, stage.rows))
     draw(edit frame, evening)
@@ -34,6 +37,50 @@ test "each cell of the tally shows just who came down that stairway at that time
     // This isn't a multiple of five, so the newest cell is seen at each stage of filling.
     for _ in 0..37 { evening.tick() }
   }
+}
+
+// The same town, but with the news of those rushes swapped for their lookalikes, and the reverse.
+fn with_others(town: Town, is_swapped: fn(Event) -> Bool) -> Town {
+  events = town.events.map(event => {
+    rush = rushes.caused_by(event.what) else return event
+    other = if event.what == rush.news { rush.lookalike } else { rush.news }
+    if is_swapped(event) { Event { ..event, what: other } } else { event }
+  })
+
+  Town { events }
+}
+
+// The tally covers ten minutes, so a look every `period` ticks can see every mark. It has colors.
+fn expect_same_tally(town: Town, other: Town, seed: Int, period: Int) {
+  var rng = random.new(seed), same_rng = random.new(seed)
+  var evenings = [Evening.new(town, edit rng, 200), Evening.new(other, edit same_rng, 200)]
+  for time in hours.opening..=hours.closing {
+    if time % period == 0 {
+      var frames = evenings.map(_ => Frame.new((stage.columns, stage.rows)))
+      for index, evening in evenings { draw_tally(edit frames[index], evening) }
+      expect frames[0].runs() == frames[1].runs()
+    }
+
+    for edit evening in evenings { evening.tick() }
+  }
+}
+
+test "had any rushes been the other, the tally would have been the same" (seed: Int) {
+  var rng = random.new(seed)
+  town = busy_town(edit rng)
+  expect_same_tally(town, with_others(town, _ => rng.chance(0.5)), seed, 5 * hours.minute)
+}
+
+test "an alarm and a meeting leave the same tally at every moment, whatever they overlap" {
+  alarm = Event { what: :fire_alarm, from: at(19, 10), until: at(19, 40) }
+  before: List<Event> = each(
+    [],
+    [Event { what: :long_meeting, from: at(19, 9), until: at(19, 13) }],
+    [Event { what: :rain, from: at(19, 5), until: at(19, 30) }],
+  )
+
+  town = Town { events: before + [alarm] }
+  expect_same_tally(town, with_others(town, _ => true), 1, 1)
 }
 
 test "each verdict is shown with what it earned" {

@@ -3,8 +3,9 @@ import random { Rng }
 import ./hours { Tick, minute }
 import ./places { Place, kiosk_column }
 import ./regulars { Regular, Remark }
+import ./rushes
 import ./schedule
-import ./town { Happening, Town }
+import ./town { Event, Happening, Town }
 
 pub type Clue = wet_umbrella | rolled_umbrella | scarf | bag | suitcase | running
 
@@ -62,8 +63,9 @@ spec fn could_cause(what: Happening, clue: Clue) -> Bool {
     :rolled_umbrella => what is :clouds | :clearing
     :scarf => what is :fans_arrive | :half_time | :rout | :called_off | :full_time
     :bag => what is :sale | :flea_market
-    :suitcase => what is :train | :late_train | :first_train
+    :suitcase => what is :train | :late_train | :first_train | :coach_canceled | :coach_delayed
     :running => what is :stoppage | :recall | :late_train | :late_bus | :long_meeting
+      or what is :fire_alarm | :late_meeting | :swan_loose | :running_club
   }
 }
 
@@ -99,6 +101,7 @@ pub fn Crowd.new(town: Town, edit rng: Rng) -> Crowd {
   }
 
   for regular in Regular.all { people += visits(town, regular, edit rng) }
+  for event in town.events { people += rush_from(town, event, edit rng) }
 
   Crowd { town, people: people.sorted_by(person => person.arrival) }
 }
@@ -128,6 +131,25 @@ fn departures(town: Town, time: Tick, edit rng: Rng) -> List<Passerby> {
     if town.is_on(errand.cause, time) and is_due(errand.hourly, edit rng) {
       to = errand.to else anywhere_but(errand.from, edit rng)
       people.push(set_off(town, time, errand.from, to, errand.clues, edit rng))
+    }
+  }
+
+  people
+}
+
+// Whether it's the news or its lookalike decides where they go. It mustn't decide anything else, or
+// any draw from `rng`, since then the tally would tell the two apart.
+fn rush_from(town: Town, event: Event, edit rng: Rng) -> List<Passerby> {
+  proved require town.events.has(event)
+  claim every person in result { is_honest(person, town) }
+
+  rush = rushes.caused_by(event.what) else return []
+  to = rushes.destination(rush, event.what == rush.news)
+  var people = List<Passerby>()
+  for _ in 0..rng.between(8, 10) {
+    time = event.from + rng.below(rushes.leaving_time)
+    if event.is_on(time) {
+      people.push(set_off(town, time, rush.from, to, [rush.clue], edit rng))
     }
   }
 

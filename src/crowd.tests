@@ -1,5 +1,4 @@
 import ./hours { at }
-import ./town { Event }
 
 const begins = at(19, 0)
 const ends = at(19, 30)
@@ -84,6 +83,12 @@ table traces(what: Happening) -> (List<Place>, List<Clue>, Place?) {
   :rout or :called_off or :full_time => ([:stadium], [:scarf], :station)
   :sale                              => ([:store], [:bag], none)
   :flea_market                       => ([:park], [:bag], none)
+  :fire_alarm                        => ([:offices], [:running], :park)
+  :late_meeting                      => ([:offices], [:running], :buses)
+  :coach_canceled                    => ([:buses], [:suitcase], :station)
+  :coach_delayed                     => ([:buses], [:suitcase], :store)
+  :swan_loose                        => ([:park], [:running], :store)
+  :running_club                      => ([:park], [:running], :stadium)
 }
 
 test "each happening sends its own clues down its own stairways, and no others" {
@@ -111,4 +116,26 @@ test "nobody is seen before they arrive, and they come in order" {
   expect not crowd.arrivals(0, person.arrival - 1).has(person)
   expect crowd.arrivals(person.arrival - 1, person.arrival).has(person)
   expect crowd.arrivals(0, ends).map(other => other.arrival).is_sorted()
+}
+
+test "in a rush, about nine people set off within four minutes" (seed: Int) {
+  rush = each(rushes.Rush.all)
+  people = with_clue(passersby_during(each(rush.news, rush.lookalike), seed), rush.clue)
+  expect 8 <= people.size <= 10
+  expect people.all(person => begins <= person.set_off < at(19, 4))
+}
+
+test "people in a rush have umbrellas as anyone would" {
+  rush = each(rushes.Rush.all)
+  (weather, umbrella) = each((Happening.rain, Clue.wet_umbrella), (:clouds, :rolled_umbrella))
+  town = Town {
+    events: [weather, rush.news].map(what => Event { what, from: begins, until: ends }),
+  }
+
+  var rng = random.new(1), people = List<Passerby>()
+  for _ in 0..40 {
+    people += with_clue(Crowd.new(town, edit rng).arrivals(0, ends), rush.clue)
+  }
+
+  expect 72 <= 100 * with_clue(people, umbrella).size / people.size <= 88
 }

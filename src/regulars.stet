@@ -49,6 +49,12 @@ table wordings(what: Happening) -> [Str; wording_count]? {
   :full_time             => ["Full time, right on the dot.", "They played it to the final whistle."]
   :sale                  => ["Half price on everything at the store!", "There's a sale on. Bring your elbows."]
   :flea_market           => ["Flea market in the park. Lovely junk.", "The stalls in the park are doing well."]
+  :fire_alarm            => ["The fire alarm's going. Everybody out!", "It's a fire alarm. My ears are ringing."]
+  :late_meeting          => ["No alarm, just a meeting that overran.", "A meeting ran over. There's no fire."]
+  :coach_canceled        => ["The coach is canceled. It's rail or nothing.", "They've canceled the coach, if you please."]
+  :coach_delayed         => ["The coach is only delayed. It'll come.", "It's only delayed, that coach. Time to shop."]
+  :swan_loose            => ["There's a swan loose, and it's furious!", "A swan's loose. It went for my ankles."]
+  :running_club          => ["The running club's out. So keen!", "No swan about. It's the running club."]
   :train or :fans_arrive => none
 }
 

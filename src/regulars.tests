@@ -1,7 +1,7 @@
 import random
 import ./crowd { Crowd }
 import ./hours { Tick, at }
-import ./schedule
+import ./helpers { busy_town }
 import ./town { Event, Town }
 
 // The proofs stop at a remark's topic. This is what a player would take its words to mean.
@@ -11,7 +11,7 @@ table telltales(what: Happening) -> List<Text> {
   :clearing              => ["rain's let up", "stopped raining"]
   :fountain_show         => ["fountain"]
   :late_train            => ["late train", "train's in late"]
-  :stoppage              => ["not a thing moving", "canceled"]
+  :stoppage              => ["not a thing moving", "board says canceled"]
   :first_train           => ["running again", "line's open"]
   :recall                => ["trains are back on", "trains are going again"]
   :late_bus              => ["bus came in late", "late bus"]
@@ -22,6 +22,12 @@ table telltales(what: Happening) -> List<Text> {
   :full_time             => ["full time", "final whistle"]
   :sale                  => ["half price", "a sale"]
   :flea_market           => ["flea market", "stalls"]
+  :fire_alarm            => ["fire alarm"]
+  :late_meeting          => ["meeting that overran", "meeting ran over"]
+  :coach_canceled        => ["coach is canceled", "canceled the coach"]
+  :coach_delayed         => ["only delayed"]
+  :swan_loose            => ["swan loose", "swan's loose"]
+  :running_club          => ["running club"]
   :train or :fans_arrive => []
 }
 
@@ -79,7 +85,9 @@ test "nobody puts the bags down to the flea market, when there's a sale too" {
 // The happenings in each group leave the same clue.
 const lookalikes: List<List<Happening>> = [
   [:rain, :fountain_show],
-  [:stoppage, :recall, :late_train, :late_bus, :long_meeting],
+  [:stoppage, :recall, :late_train, :late_bus, :long_meeting, :fire_alarm, :late_meeting],
+  [:coach_canceled, :coach_delayed],
+  [:swan_loose, :running_club],
   [:fans_arrive, :half_time, :rout, :called_off, :full_time],
   [:sale, :flea_market],
 ]
@@ -97,7 +105,7 @@ fn says_any(remark: Remark, phrases: [Str]) -> Bool {
 
 test "whatever a remark says beyond its topic was true too" (seed: Int) {
   var rng = random.new(seed)
-  town = schedule.plan(edit rng, 7)
+  town = busy_town(edit rng)
   for person in Crowd.new(town, edit rng).arrivals(0, hours.closing) {
     said = person.remark else continue
     time = person.set_off
@@ -116,6 +124,8 @@ test "whatever a remark says beyond its topic was true too" (seed: Int) {
         expect town.has_begun(:stoppage, time) and not town.is_on(:stoppage, time)
       }
 
+      if says_any(remark, ["no alarm", "no fire"]) { expect not town.is_on(:fire_alarm, time) }
+      if says_any(remark, ["no swan"]) { expect not town.is_on(:swan_loose, time) }
       if says_any(remark, ["still playing", "goes on", "final whistle"]) {
         expect not town.has_begun(:called_off, time)
       }
@@ -138,7 +148,7 @@ test "each regular comes from their own haunt, and tells of all that can be seen
   var topics = Set<Happening>()
   for seed in 0..20 {
     var rng = random.new(seed)
-    for person in Crowd.new(schedule.plan(edit rng, 7), edit rng).arrivals(0, hours.closing) {
+    for person in Crowd.new(busy_town(edit rng), edit rng).arrivals(0, hours.closing) {
       if person.remark is some(remark) and remark.by.title == name {
         expect person.from == haunt
         _ = topics.add(remark.about)

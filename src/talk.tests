@@ -1,7 +1,7 @@
 import random
 import ./hours { at }
 import ./town { Event, Happening, Town }
-import ./schedule
+import ./helpers { busy_town }
 
 test "every remark fits on a row" {
   about = each(Happening.all.filter(what => regulars.is_worth_a_remark(what)))
@@ -54,7 +54,7 @@ test "three remarks that are made at once are all shown" {
 
 test "every line of talk is on the screen for a minute or more, soon after it's said" (seed: Int) {
   var rng = random.new(seed)
-  var evening = Evening.new(schedule.plan(edit rng, 7), edit rng, 80)
+  var evening = Evening.new(busy_town(edit rng), edit rng, 80)
   var screens = List<(Tick, Text)>()
   while evening.now < at(19, 0) {
     // These win and lose the last regular now and then, which also takes a row.

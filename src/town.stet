@@ -24,6 +24,13 @@ pub table Happening | scene: Scene  | title: Str {
   full_time         | :at(:stadium) | "full time"
   sale              | :at(:store)   | "a sale"
   flea_market       | :at(:park)    | "the flea market"
+  fire_alarm        | :at(:offices) | "a fire alarm"
+  // A player can't tell this from `long_meeting`. It's a rush, and comes on top of any of those.
+  late_meeting      | :at(:offices) | "a meeting that overran"
+  coach_canceled    | :at(:buses)   | "a canceled coach"
+  coach_delayed     | :at(:buses)   | "a delayed coach"
+  swan_loose        | :at(:park)    | "a swan on the loose"
+  running_club      | :at(:park)    | "the running club"
 }
 
 pub fn Happening.is_seen_from(self, place: Place) -> Bool {
