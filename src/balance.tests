@@ -7,10 +7,12 @@ import ./crowd { Clue, Crowd, Passerby }
 import ./evening { Evening }
 import ./figures
 import ./floor
+import ./helpers { busy_town }
 import ./hours { Tick, at, minute }
 import ./news { Headline }
 import ./places { Place }
 import ./regulars
+import ./rushes { Rush }
 import ./schedule
 import ./stage
 import ./town { Town }
@@ -219,10 +221,14 @@ fn is_evidence(person: Passerby, headline: Headline) -> Bool {
     :raining => person.clues.has(:wet_umbrella) and person.from is not :park
     :dry_again => person.from.is_outdoors and not person.clues.has(:wet_umbrella)
     :trains_stopped => person.from is :station and person.clues.has(:running)
-    :trains_moving =>
-      person.clues.has(:suitcase) or (person.from is :buses and person.clues.has(:running))
+    :trains_moving => (person.from is :station and person.clues.has(:suitcase))
+      or (person.from is :buses and person.clues.has(:running))
     :game_ended_early => person.from is :stadium and person.clues.has(:scarf)
     :sale_on => person.from is :store and person.clues.has(:bag)
+    :fire_alarm => (person.from, person.to) == (:offices, :park) and person.clues.has(:running)
+    :coach_canceled =>
+      (person.from, person.to) == (:buses, :station) and person.clues.has(:suitcase)
+    :swan_loose => (person.from, person.to) == (:park, :store) and person.clues.has(:running)
   }
 }
 
@@ -235,14 +241,17 @@ fn expect_word_in_time(town: Town, people: [Passerby]) {
     needed = if item.headline is :raining { 1 } else { 3 }
     decisive = witnesses.get(needed - 1) else panic("only {witnesses.size} brought word of {item}")
     var board = Board.new(town)
-    board.post(item.headline, decisive.arrival)
+
+    // A rush's news isn't sure until its people have crossed the floor.
+    is_rush = Rush.all.any(rush => rush.headline == item.headline)
+    board.post(item.headline, decisive.arrival + if is_rush { floor.longest_crossing } else { 0 })
     expect board.goodwill(hours.closing) > 0
   }
 }
 
 test "each piece of news reaches the concourse while it would still pay to post it" {
   var rng = random.new(each(0..60))
-  town = schedule.plan(edit rng, 7)
+  town = busy_town(edit rng)
   expect_word_in_time(town, Crowd.new(town, edit rng).arrivals(0, hours.closing - 1))
 }
 

@@ -8,6 +8,9 @@ const eventful = Town {
     Event { what: :called_off, from: at(19, 0), until: at(19, 22) },
     Event { what: :rain, from: at(19, 40), until: at(20, 0) },
     Event { what: :sale, from: at(20, 0), until: at(20, 30) },
+    Event { what: :fire_alarm, from: at(19, 10), until: at(19, 40) },
+    Event { what: :coach_canceled, from: at(18, 20), until: at(18, 50) },
+    Event { what: :swan_loose, from: at(20, 25), until: at(20, 55) },
   ],
 }
 
@@ -27,6 +30,9 @@ test "each headline is wrong just before its news, and a scoop just after" {
     (:trains_moving, at(18, 45)),
     (:game_ended_early, at(19, 0)),
     (:sale_on, at(20, 0)),
+    (:fire_alarm, at(19, 10)),
+    (:coach_canceled, at(18, 20)),
+    (:swan_loose, at(20, 25)),
   ]
 
   for (headline, time) in news {
@@ -49,6 +55,9 @@ test "each headline allows for its own walk, and then pays 3, 2, 1 and nothing" 
     (Headline.trains_moving, at(18, 45), 1),
     (Headline.game_ended_early, at(19, 0), 6),
     (Headline.sale_on, at(20, 0), 2),
+    (Headline.fire_alarm, at(19, 10), 4),
+    (Headline.coach_canceled, at(18, 20), 3),
+    (Headline.swan_loose, at(20, 25), 2),
   )
 
   for (minutes, goodwill) in [(5, 3), (10, 2), (20, 1)] {

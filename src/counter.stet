@@ -29,6 +29,9 @@ pub table key(headline: Headline) -> Char {
   :trains_moving    => 'm'
   :game_ended_early => 'g'
   :sale_on          => 's'
+  :fire_alarm       => 'a'
+  :coach_canceled   => 'c'
+  :swan_loose       => 'w'
 }
 
 pub fn draw(edit frame: Frame, evening: Evening) {
@@ -78,7 +81,7 @@ fn draw_legend(edit frame: Frame) {
 // Each headline has its key, and what it earned the last time that it was posted.
 fn draw_notices(edit frame: Frame, evening: Evening) {
   frame.put(notices_column - 1, top_row, " Post a notice ", stage.strong)
-  for index, headline in Headline.all {
+  for index, headline in evening.headlines {
     (column, title_width) = board_columns[index / board_rows]
     frame.put(column, top_row + 1 + index % board_rows, "{key(headline)} ", stage.warm)
     frame.append(headline.title.pad_end(title_width), stage.plain)

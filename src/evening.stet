@@ -8,7 +8,14 @@ import ./news { Headline }
 import ./regulars { Regular, Remark }
 import ./town { Town }
 
-pub type Evening { pub readonly now: Tick, opening_goodwill: Int, crowd: Crowd, board: Board }
+pub type Evening {
+  pub readonly now: Tick,
+  // Those that are on the board tonight.
+  pub readonly headlines: List<Headline>,
+  opening_goodwill: Int,
+  crowd: Crowd,
+  board: Board,
+}
   // Notices are judged against the same town that the clues come from.
   claim @crowd.town == @board.town
 
@@ -17,12 +24,22 @@ pub type Evening { pub readonly now: Tick, opening_goodwill: Int, crowd: Crowd, 
   // No notice is dated ahead of the clock.
   claim every notice in @board.notices { hours.opening <= notice.posted <= @now }
 
-pub fn Evening.new(town: Town, edit rng: Rng, opening_goodwill: Int = 0) -> Evening {
+  // Nothing is paid or charged for a headline that isn't on the board.
+  claim every notice in @board.notices { @headlines.has(notice.headline) }
+
+pub fn Evening.new(
+  town: Town,
+  edit rng: Rng,
+  opening_goodwill: Int = 0,
+  headlines: List<Headline> = Headline.all,
+) -> Evening {
   claim result.board.town == town and result.notices().is_empty()
   claim result.now == hours.opening and result.opening_goodwill == opening_goodwill
+  claim result.headlines == headlines
 
   Evening {
     now: hours.opening,
+    headlines,
     opening_goodwill,
     crowd: Crowd.new(town, edit rng),
     board: Board.new(town),
@@ -62,15 +79,17 @@ pub fn Evening.passersby(self, since: Tick) -> List<Passerby> {
 pub fn Evening.post(edit self, headline: Headline) {
   claim identical(self, Evening { ..old self, board: @board })
 
-  // It's refused only after closing, or while the same headline is being checked. Otherwise one
-  // notice is added, which bears the time on the clock.
-  claim if @now >= hours.closing or board.awaits_verdict(old @board, headline, @now) {
+  // It's refused only after closing, if the headline isn't on the board, or while it's being
+  // checked. Otherwise one notice is added, which bears the time on the clock.
+  claim if @now >= hours.closing
+      or not @headlines.has(headline)
+      or board.awaits_verdict(old @board, headline, @now) {
     @board.notices == old @board.notices
   } else {
     board.adds_notice(old @board, @board, headline, @now)
   }
 
-  if not @is_over() { @board.post(headline, @now) }
+  if not @is_over() and @headlines.has(headline) { @board.post(headline, @now) }
 }
 
 pub fn Evening.notices(self) -> [Notice] { @board.notices }

@@ -11,6 +11,9 @@ pub table Headline | title: Str         | source: Place {
   trains_moving    | "Trains moving"    | :station
   game_ended_early | "Game ended early" | :stadium
   sale_on          | "Sale on"          | :store
+  fire_alarm       | "Fire alarm"       | :offices
+  coach_canceled   | "Coach canceled"   | :buses
+  swan_loose       | "Swan loose"       | :park
 }
 
 pub table Verdict | goodwill: Int | title: Str {
@@ -40,6 +43,9 @@ pub fn Headline.is_true(self, town: Town, time: Tick) -> Bool {
     :trains_moving => not town.is_on(:stoppage, time)
     :game_ended_early => town.has_begun(:called_off, time)
     :sale_on => town.is_on(:sale, time)
+    :fire_alarm => town.is_on(:fire_alarm, time)
+    :coach_canceled => town.is_on(:coach_canceled, time)
+    :swan_loose => town.is_on(:swan_loose, time)
   }
 }
 
@@ -93,6 +99,9 @@ spec fn sign_of(headline: Headline) -> Happening {
     :trains_moving => :first_train
     :game_ended_early => :called_off
     :sale_on => :sale
+    :fire_alarm => :fire_alarm
+    :coach_canceled => :coach_canceled
+    :swan_loose => :swan_loose
   }
 }
 

@@ -5,7 +5,7 @@ const begins = at(19, 0)
 const ends = at(19, 30)
 
 // The claims on the board take `is_true` on trust, so this tries it with every happening.
-test "only rain, a stoppage, a sale or a game called off changes which headlines are true" {
+test "only its own happening changes whether a headline is true" {
   what = each(Happening.all)
   town = Town { events: [Event { what, from: begins, until: ends }] }
   quiet: List<Headline> = [:dry_again, :trains_moving]
@@ -14,6 +14,9 @@ test "only rain, a stoppage, a sale or a game called off changes which headlines
     :stoppage => [:dry_again, :trains_stopped]
     :called_off => quiet + [Headline.game_ended_early]
     :sale => quiet + [Headline.sale_on]
+    :fire_alarm => quiet + [Headline.fire_alarm]
+    :coach_canceled => quiet + [Headline.coach_canceled]
+    :swan_loose => quiet + [Headline.swan_loose]
     else => quiet
   }
 

@@ -4,6 +4,7 @@ import ./board { Notice }
 import ./counter
 import ./hours { Tick, minute }
 import ./news { Headline, News, Verdict }
+import ./rushes { Rush }
 import ./schedule
 import ./stage
 import ./town { Town }
@@ -11,16 +12,19 @@ import ./town { Town }
 const chart_row = 2
 const chart_column = 18
 const ticks_per_cell = 3 * minute
-const legend_row = 7
-const news_row = 8
 const not_news_column = 41
 
-// The chart has a bar for each of these, which also carries the notices that it's over.
-const bars: List<(Headline, Headline?, tui.Color)> = [
+// A headline's row of the chart, which also carries the notices that it's over.
+type Bar = (Headline, Headline?, tui.Color)
+
+const all_bars: List<Bar> = [
   (:raining, :dry_again, :cyan),
   (:trains_stopped, :trains_moving, :yellow),
   (:game_ended_early, none, :blue),
   (:sale_on, none, :magenta),
+  (:fire_alarm, none, :red),
+  (:coach_canceled, none, :green),
+  (:swan_loose, none, :usual),
 ]
 
 // How the chart shows a notice, from best to worst.
@@ -38,17 +42,26 @@ table mark_of(verdict: Verdict) -> Mark {
 
 type Row = List<Run>
 
-pub fn page_count(town: Town, notices: [Notice]) -> Int { pages(town, notices).size }
-
-pub fn draw(edit frame: Frame, town: Town, notices: [Notice], page: Int = 0) {
-  draw_chart(edit frame, town, notices)
-  draw_legend(edit frame)
-  for index, row in pages(town, notices)[page] { frame.put_row(1, news_row + index, row) }
+pub fn page_count(town: Town, notices: [Notice], headlines: [Headline]) -> Int {
+  pages(town, notices, headlines).size
 }
 
-// What goes between the chart and the keys. The summary stays in one piece, on the last page.
-fn pages(town: Town, notices: [Notice]) -> List<List<Row>> {
-  room = stage.rows - 1 - news_row
+// `headlines` are those that were on the board.
+pub fn draw(edit frame: Frame, town: Town, notices: [Notice], headlines: [Headline], page: Int) {
+  draw_chart(edit frame, town, notices, headlines)
+  draw_legend(edit frame, legend_row(headlines))
+  for index, row in pages(town, notices, headlines)[page] {
+    frame.put_row(1, legend_row(headlines) + 1 + index, row)
+  }
+}
+
+fn bars(headlines: [Headline]) -> List<Bar> { all_bars.filter(bar => headlines.has(bar.0)) }
+
+fn legend_row(headlines: [Headline]) -> Int { chart_row + 1 + bars(headlines).size }
+
+// What goes between the legend and the keys. The summary stays in one piece, on the last page.
+fn pages(town: Town, notices: [Notice], headlines: [Headline]) -> List<List<Row>> {
+  room = stage.rows - 2 - legend_row(headlines)
   news_rows = news.all_in(town).map(item => describe(item, town, notices))
   summary = tui.wrap(false_leads(town), stage.columns - 2) + [mistakes(notices)]
 
@@ -65,12 +78,12 @@ fn pages(town: Town, notices: [Notice]) -> List<List<Row>> {
 
 fn column_of(time: Tick) -> Int { chart_column + (time - hours.opening) / ticks_per_cell }
 
-fn draw_chart(edit frame: Frame, town: Town, notices: [Notice]) {
+fn draw_chart(edit frame: Frame, town: Town, notices: [Notice], headlines: [Headline]) {
   for time in hours.opening..hours.closing by 30 * minute {
     frame.put(column_of(time), chart_row, hours.text(time), stage.muted)
   }
 
-  for index, (headline, opposite, color) in bars {
+  for index, (headline, opposite, color) in bars(headlines) {
     row = chart_row + 1 + index
     frame.put(1, row, headline.title, stage.plain)
     for time in hours.opening..hours.closing by ticks_per_cell {
@@ -88,8 +101,8 @@ fn draw_chart(edit frame: Frame, town: Town, notices: [Notice]) {
   }
 }
 
-fn draw_legend(edit frame: Frame) {
-  frame.put(chart_column, legend_row, "", stage.plain)
+fn draw_legend(edit frame: Frame, row: Int) {
+  frame.put(chart_column, row, "", stage.plain)
   for mark in Mark.all {
     frame.append(mark.symbol, stage.plain)
     frame.append(" {mark.meaning}   ", stage.muted)
@@ -123,7 +136,8 @@ fn is_about(notice: Notice, item: News, town: Town) -> Bool {
 // Clouds that did bring rain weren't a false lead.
 fn false_leads(town: Town) -> Row {
   leads = town.events.filter(event => {
-    schedule.red_herrings.has(event.what)
+    is_lookalike = Rush.all.any(rush => rush.lookalike == event.what)
+    (is_lookalike or schedule.red_herrings.has(event.what))
       and not (event.what is :clouds and town.is_on(:rain, event.until))
   })
 

@@ -1,12 +1,19 @@
 import random
 import ./board { Board }
+import ./helpers { busy_town }
 import ./hours { at }
 import ./town { Event, Happening }
 
-fn text_of(board: Board) -> Text {
+const mondays_headlines: List<Headline> = Headline.all[..6]
+
+fn text_of(board: Board, headlines: [Headline] = Headline.all, page: Int = 0) -> Text {
   var frame = Frame.new((stage.columns, stage.rows))
-  draw(edit frame, board.town, board.notices)
+  draw(edit frame, board.town, board.notices, headlines, page)
   frame.text()
+}
+
+fn last_page(board: Board) -> Text {
+  text_of(board, page: page_count(board.town, board.notices, Headline.all) - 1)
 }
 
 test "the report sets each piece of news beside the notice that broke it" {
@@ -24,7 +31,7 @@ test "the report sets each piece of news beside the notice that broke it" {
   board.post(:raining, at(20, 3))
   board.post(:raining, at(20, 9))
 
-  lines = text_of(board).lines().map(line => copy line.trim())
+  lines = text_of(board, mondays_headlines).lines().map(line => copy line.trim())
   expect lines[3] == "Raining          ···✗······▒▒▒▒▒▒▒▒▒▒···✓················▒✓▒=▒▒▒▒▒▒··········"
   expect lines[7..15] == [
     "✓ first true report   = true, but not news   ✗ wrong",
@@ -40,7 +47,7 @@ test "the report sets each piece of news beside the notice that broke it" {
 
 test "the busiest report leaves the last row for the keys" (seed: Int) {
   var rng = random.new(seed)
-  lines = text_of(Board.new(schedule.plan(edit rng, 7))).lines().map(line => copy line)
+  lines = last_page(Board.new(busy_town(edit rng))).lines().map(line => copy line)
   expect lines[..stage.rows - 1].any(line => line.contains("Wrong notices: none"))
 }
 
@@ -53,6 +60,9 @@ test "each false lead is called what it was" {
     (:long_meeting, "a meeting that overran"),
     (:rout, "fans giving up"),
     (:flea_market, "the flea market"),
+    (:late_meeting, "a meeting that overran"),
+    (:coach_delayed, "a delayed coach"),
+    (:running_club, "the running club"),
   )
 
   town = Town { events: [Event { what, from: at(19, 0), until: at(19, 4) }] }
@@ -67,19 +77,22 @@ test "each notice is marked on the bar for its own story, and on no other" {
     (:trains_moving, "Trains stopped"),
     (:game_ended_early, "Game ended early"),
     (:sale_on, "Sale on"),
+    (:fire_alarm, "Fire alarm"),
+    (:coach_canceled, "Coach canceled"),
+    (:swan_loose, "Swan loose"),
   )
 
   var board = Board.new(Town {})
   board.post(headline, at(19, 0))
   page = text_of(board)
-  marked = page.lines()[3..7].filter(line => line.chars.any(cell => cell is '✓' | '=' | '✗'))
+  marked = page.lines()[3..10].filter(line => line.chars.any(cell => cell is '✓' | '=' | '✗'))
   expect marked.size == 1 and marked[0].starts_with(" {bar} ")
 }
 
 // An evening on which any headline may be posted at any tick, about once in `gap` ticks.
 fn posted_at_random(seed: Int, gap: Int) -> Board {
   var rng = random.new(seed)
-  var board = Board.new(schedule.plan(edit rng, 7))
+  var board = Board.new(busy_town(edit rng))
   for time in hours.opening..hours.closing {
     if rng.below(gap) == 0 { board.post(Headline.all[rng.below(Headline.all.size)], time) }
   }
@@ -93,6 +106,9 @@ const stories: List<List<Headline>> = [
   [:trains_stopped, :trains_moving],
   [:game_ended_early],
   [:sale_on],
+  [:fire_alarm],
+  [:coach_canceled],
+  [:swan_loose],
 ]
 
 test "each cell of the chart has the mark of the worst notice in it, or none" (seed: Int) {
@@ -116,15 +132,15 @@ test "the report's last line counts every notice that cost something" (seed: Int
   board = posted_at_random(seed, each(1, 10))
   wrong = board.notices.count(notice => notice.verdict.goodwill == -2)
   stale = board.notices.count(notice => notice.verdict.goodwill == -1)
-  page = text_of(board)
+  page = last_page(board)
   expect page.lines()[..stage.rows - 1].any(line => {
     line.starts_with(" Wrong notices: {wrong}, for -{2 * wrong} goodwill  ")
       and line.trim().ends_with("  Not news: {stale}, for -{stale} goodwill")
   })
 }
 
-// Nine pieces of news are the most that an evening has, and seven are the most false leads.
-test "the longest report fits, with every key held all evening" {
+// Without rushes, nine pieces of news are the most that an evening has, and seven false leads.
+test "the longest report without rushes fits one page, with every key held all evening" {
   var events: List<Event> = [Event { what: :called_off, from: at(19, 0), until: at(19, 22) }]
   for hour in [18, 20] {
     for what in [Happening.rain, :stoppage] {
@@ -142,10 +158,10 @@ test "the longest report fits, with every key held all evening" {
 
   var board = Board.new(Town { events })
   for time in hours.opening..hours.closing {
-    for headline in Headline.all { board.post(headline, time) }
+    for headline in mondays_headlines { board.post(headline, time) }
   }
 
-  lines = text_of(board).lines().map(line => copy line.trim())
+  lines = text_of(board, mondays_headlines).lines().map(line => copy line.trim())
   expect lines[16].starts_with("20:40  Trains moving")
   expect lines[18..22].join(" ").count("a meeting that overran at 19:") == 7
   expect lines[22] == "Wrong notices: 150, for -300 goodwill   Not news: 111, for -111 goodwill"

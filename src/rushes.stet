@@ -2,13 +2,15 @@
 // the same whether it's the news or its lookalike that has sent them.
 import ./crowd { Clue }
 import ./hours { minute }
+import ./news { Headline }
 import ./places { Place }
 import ./town { Happening }
 
-pub table Rush | from: Place | clue: Clue | news: Happening | lookalike: Happening {
-  alarm        | :offices    | :running   | :fire_alarm     | :late_meeting
-  coach        | :buses      | :suitcase  | :coach_canceled | :coach_delayed
-  swan         | :park       | :running   | :swan_loose     | :running_club
+pub table Rush | headline: Headline | from: Place | clue: Clue | news: Happening
+    | lookalike: Happening {
+  alarm | :fire_alarm     | :offices | :running  | :fire_alarm     | :late_meeting
+  coach | :coach_canceled | :buses   | :suitcase | :coach_canceled | :coach_delayed
+  swan  | :swan_loose     | :park    | :running  | :swan_loose     | :running_club
 }
 
 // Everyone in a rush has set off by this long after it starts.

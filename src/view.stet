@@ -41,7 +41,8 @@ fn handle_events(edit app: App) {
   } else if ui.is_pressed(:char('?')) {
     app.is_reading_guide = true
   } else if app.week.evening.revealed_town() is some(town) {
-    turn_page(edit app.report_page, report.page_count(town, app.week.evening.notices()))
+    evening = app.week.evening
+    turn_page(edit app.report_page, report.page_count(town, evening.notices(), evening.headlines))
     if ui.is_pressed(:enter) { app.leave_report() }
   } else {
     keep_kiosk(edit app)
@@ -98,10 +99,11 @@ fn draw(edit frame: Frame, app: App) {
     farewell.draw(edit frame, app.week)
     stage.put_keys(edit frame, [("q", "quit")])
   } else if evening.revealed_town() is some(town) {
-    report.draw(edit frame, town, evening.notices(), app.report_page)
+    report.draw(edit frame, town, evening.notices(), evening.headlines, app.report_page)
     next = if app.week.tomorrow() is some(day) { "open on {day.title}" } else { "end the week" }
     stage.put_keys(edit frame, [("enter", next), ("q", "quit")])
-    draw_page_number(edit frame, app.report_page, report.page_count(town, evening.notices()))
+    page_count = report.page_count(town, evening.notices(), evening.headlines)
+    draw_page_number(edit frame, app.report_page, page_count)
   } else {
     concourse.draw(edit frame, evening)
     counter.draw(edit frame, evening)

@@ -119,9 +119,9 @@ test "the board has each headline's latest amount, and the newest verdict in wor
   _ = player.press("g")
   expect board_of(player.skip_to(at(18, 34))) == [
     "r Raining           0  s Sale on        -2",
-    "d Dry again",
-    "t Trains stopped",
-    "m Trains moving    -1",
+    "d Dry again            a Fire alarm",
+    "t Trains stopped       c Coach canceled",
+    "m Trains moving    -1  w Swan loose",
     "g Game ended early  …",
     "Trains moving 18:30 true, not news -1",
   ]
@@ -299,10 +299,19 @@ test "a key that's held past the verdict posts again, and pays for it" {
 }
 
 test "each headline has its own key" {
-  var player = Player.new()
-  _ = player.press("rdtmgs")
-  expect player.app.week.evening.notices().map(notice => notice.headline)
-    == [:raining, :dry_again, :trains_stopped, :trains_moving, :game_ended_early, :sale_on]
+  var player = Player.during([])
+  _ = player.press("rdtmgsacw")
+  expect player.app.week.evening.notices().map(notice => notice.headline) == [
+    :raining,
+    :dry_again,
+    :trains_stopped,
+    :trains_moving,
+    :game_ended_early,
+    :sale_on,
+    :fire_alarm,
+    :coach_canceled,
+    :swan_loose,
+  ]
 }
 
 test "the town waits while the terminal is too small" {
@@ -324,7 +333,7 @@ type Step = press(u8) | wait(u8) | skip_to_closing
 
 test "any keys at any time leave a screen that can be drawn" (steps: List<Step>) {
   set_time_limit(120s)
-  keys = "rdtmgs f?\rqn".char_list().map(key => "{key}") + [left, right]
+  keys = "rdtmgsacw f?\rqn".char_list().map(key => "{key}") + [left, right]
   var player = Player.new()
   for step in steps.first_items(25) {
     screen = match step {
@@ -574,10 +583,10 @@ fn Player.after_sales(count: Int) -> Player {
 test "a report of any length can be read in full, a page at a time" {
   count = each(0..32)
   var player = Player.after_sales(count)
-  pages = Set.of([player.screen(), player.press(right), player.press(right)]).keys()
+  pages = Set.of([player.screen()] + List.filled_by(3, _ => player.press(right))).keys()
   expect pages.sum(page => page.count("missed")) == count
   expect pages.all(page => page.contains("first true report") and page.contains("q quit"))
-  expect pages[0].contains("turn the page") == (count > 12)
+  expect pages[0].contains("turn the page") == (count > 9)
   last = pages[pages.size - 1]
   expect last.contains("False leads: none") and last.contains("Wrong notices: none")
 }

@@ -1,15 +1,25 @@
 // A whole game: five evenings, with the kiosk's goodwill carried from each to the next.
 import random
 import ./evening { Evening }
+import ./news { Headline }
+import ./rushes { Rush }
 import ./schedule
 
 // There are more false leads as the week goes on, and more regulars to see through them.
-pub table Day | title: Str  | red_herrings: Int {
-  monday      | "Monday"    | 2
-  tuesday     | "Tuesday"   | 4
-  wednesday   | "Wednesday" | 5
-  thursday    | "Thursday"  | 6
-  friday      | "Friday"    | 7
+pub table Day | title: Str  | red_herrings: Int | new_rush: Rush? {
+  monday      | "Monday"    | 2                 | none
+  tuesday     | "Tuesday"   | 4                 | :alarm
+  wednesday   | "Wednesday" | 5                 | :coach
+  thursday    | "Thursday"  | 6                 | :swan
+  friday      | "Friday"    | 7                 | none
+}
+
+// Each kind comes every evening from its first.
+fn Day.rushes(self) -> List<Rush> { Day.all[..Int(self) + 1].filter_map(day => day.new_rush) }
+
+fn Day.headlines(self) -> List<Headline> {
+  to_come = Rush.all.filter(rush => not @rushes().has(rush)).map(rush => rush.headline)
+  Headline.all.filter(headline => not to_come.has(headline))
 }
 
 pub type Week { pub readonly seed: Int, pub readonly day: Day, pub evening: Evening }
@@ -24,7 +34,11 @@ pub fn Week.new(seed: Int) -> Week {
 fn open(seed: Int, day: Day, goodwill: Int) -> Evening {
   var rng = random.stream(seed, Int(day))
   town = schedule.plan(edit rng, day.red_herrings)
-  Evening.new(town, edit rng, goodwill)
+
+  // The rushes have a stream of their own, so that the rest of the evening doesn't depend on them.
+  var rush_rng = random.stream(seed, Day.all.size + Int(day))
+  with_rushes = schedule.with_rushes(town, day.rushes(), edit rush_rng)
+  Evening.new(with_rushes, edit rng, goodwill, day.headlines())
 }
 
 pub fn Week.tomorrow(self) -> Day? { Day.all.get(Int(@day) + 1) }

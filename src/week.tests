@@ -1,3 +1,4 @@
+import ./crowd { Passerby }
 import ./hours
 import ./town { Town }
 
@@ -60,5 +61,41 @@ test "a seed gives the same five evenings again, and the next seed gives five ot
     for edit week in weeks { week.open_tomorrow() }
     expect weeks[0].evening == weeks[1].evening and weeks[0].evening != weeks[2].evening
     for edit week in weeks { _ = week.wait_for_closing() }
+  }
+}
+
+test "Tuesday, Wednesday and Thursday each bring a headline, and three rushes for it" (seed: Int) {
+  var week = Week.new(seed)
+  for count in [0, 1, 2, 3, 3] {
+    week.open_tomorrow()
+    events = week.wait_for_closing().events
+    expect week.evening.headlines == Headline.all[..6 + count]
+    for index, rush in [Rush.alarm, :coach, :swan] {
+      came = events.count(event => rushes.caused_by(event.what) == rush)
+      expect came == if index < count { 3 } else { 0 }
+    }
+  }
+}
+
+// Those who are neither in a rush nor have anything to say.
+fn ordinary_people(evening: Evening) -> List<Passerby> {
+  evening.passersby(0).filter(person => {
+    person.remark is none
+      and not Rush.all.any(rush => person.from == rush.from and person.clues.has(rush.clue))
+  })
+}
+
+test "rushes come on top of the evening that a seed would have without them" (seed: Int) {
+  day = each(Day.all)
+  var rng = random.stream(seed, Int(day))
+  town = schedule.plan(edit rng, day.red_herrings)
+  var without = Week { seed, day, evening: Evening.new(town, edit rng) }
+  var week = Week { seed, day, evening: open(seed, day, 0) }
+  _ = without.wait_for_closing()
+  events = week.wait_for_closing().events
+  expect events.filter(event => rushes.caused_by(event.what) is none) == town.events
+  expect ordinary_people(week.evening) == ordinary_people(without.evening)
+  if day is :monday {
+    expect week.evening.passersby(0) == without.evening.passersby(0)
   }
 }
