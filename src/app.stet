@@ -1,10 +1,14 @@
 // The state of the interface, and what the player can do to it.
 import ./hours
+import ./rushes { Rush }
 import ./week { Week }
 
 pub data App {
   week: Week,
   is_reading_guide: Bool = true,
+  guide_page: Int = 0,
+  // The rush whose page is open, on the evening that brings it.
+  briefing: Rush? = none,
   is_confirming_quit: Bool = false,
   is_paused: Bool = false,
   is_fast: Bool = false,
@@ -31,6 +35,7 @@ pub fn App.leave_report(edit self) {
   claim max(@week.evening.goodwill(), 0) == max((old @week).evening.goodwill(), 0)
 
   @is_finished = @week.tomorrow() is none
+  @briefing = @week.tomorrow()?.new_rush
   @is_fast = false
   @report_page = 0
   @week.open_tomorrow()

@@ -37,9 +37,10 @@ test "it says so if there's no terminal" {
   expect main() == 1 and Log.lines.any(line => line.contains("can't use the terminal"))
 }
 
-// Plays a whole week at the fast clock, at which an evening takes under 90 seconds.
+// Plays a whole week at the fast clock, at which an evening takes under 90 seconds. The second
+// Enter leaves the page about a new headline.
 fn play_a_week() {
-  for day in 0..6 { Stdin.after(1s + 90s * day, "\rf") }
+  for day in 0..6 { Stdin.after(1s + 90s * day, "\r\rf") }
   Stdin.after(8m, "q")
   expect main() == 0
 }

@@ -221,7 +221,10 @@ test "the town is revealed at closing, and not before" {
 test "Enter leads from each report to the next evening, and from Friday's to the farewell" {
   var player = Player.new()
   for day in ["Monday", "Tuesday", "Wednesday", "Thursday", "Friday"] {
-    expect player.press("\r").contains("{day} 18:00")
+    opening = player.press("\r")
+    has_new_headline = day is "Tuesday" | "Wednesday" | "Thursday"
+    expect opening.contains("{day} 18:00") and opening.contains("KIOSK") != has_new_headline
+    if has_new_headline { expect player.press("\r").contains("KIOSK") }
     player.skip_to_closing()
     expect player.screen().contains("{day} 21:00")
   }
@@ -359,7 +362,7 @@ test "q asks first even when the terminal is too small" {
   expect player.session.has_quit()
 }
 
-type Page = guide | kiosk | paused | report | last_report | farewell
+type Page = guide | kiosk | paused | report | briefing | last_report | farewell
 
 // A player who has played for a while, and is now looking at that page.
 fn Player.on(page: Page) -> Player {
@@ -370,9 +373,13 @@ fn Player.on(page: Page) -> Player {
     :kiosk => {}
     :paused => _ = player.press(" ")
     :report => player.skip_to_closing()
+    :briefing => {
+      player.skip_to_closing()
+      _ = player.press("\r")
+    }
     :last_report | :farewell => {
       for _ in 0..5 {
-        _ = player.press("\r")
+        _ = player.press("\r\r")
         player.skip_to_closing()
       }
 
@@ -421,7 +428,7 @@ test "the guide opens from every page, and each way out of it leads back to that
 test "a week that's played by its keys earns what the same notices do" (seed: Int) {
   var player = Player { app: App.new(seed) }, direct = Week.new(seed)
   for _ in 0..5 {
-    _ = player.press("\r")
+    _ = player.press("\r\r")
     direct.open_tomorrow()
     while not direct.evening.is_over() {
       _ = player.press("dm")
@@ -452,6 +459,40 @@ test "each hint in the guide has the mark of the clue that it's about" {
     "$ There's a sale",
   ] {
     expect screen.contains(hint)
+  }
+}
+
+test "the guide's second page has all three rushes, and it opens again at its first" {
+  var player = Player.on(:guide)
+  first = player.screen()
+  expect first.contains("(1 of 2)") and player.press(left) == first
+  second = player.press(right)
+  for text in [
+    "» “Fire alarm”, posted with a",
+    "■ “Coach canceled”, posted with c",
+    "» “Swan loose”, posted with w",
+  ] {
+    expect second.contains(text)
+  }
+
+  expect player.press(right) == second and player.press(left) == first
+  expect player.press(right + "\r").contains("KIOSK") and player.press("?") == first
+}
+
+test "an evening's new headline has a page, where the town waits and only Enter goes on" {
+  var player = Player.new()
+  for (headline, lookalike) in [
+    ("Fire alarm", "a meeting that overran"),
+    ("Coach canceled", "a delayed coach"),
+    ("Swan loose", "the running club"),
+  ] {
+    expect not player.screen().contains(headline)
+    expect not player.skip_to(hours.closing).contains(headline)
+    page = player.press("\r")
+    expect page.contains(headline) and page.contains(lookalike) and page.contains("18:00")
+    expect player.press("racwf {right}\x1b") == page and player.wait(2) == page
+    expect player.press("\r").contains(headline) and player.verdicts().is_empty()
+    expect player.wait(1).contains("18:01")
   }
 }
 
@@ -602,6 +643,6 @@ test "the report's pages turn both ways, and stop at each end" {
 
 test "Enter leaves the report from a later page, and the next report opens at its first" {
   var player = Player.after_sales(20)
-  expect player.press(right + "\r").contains("Tuesday 18:00")
+  expect player.press(right + "\r\r").contains("Tuesday 18:00")
   expect player.skip_to(hours.closing).contains("Tuesday 21:00") and player.app.report_page == 0
 }
