@@ -2,6 +2,7 @@ import random
 import ./crowd { Crowd }
 import ./hours { Tick, at }
 import ./helpers { busy_town }
+import ./rushes
 import ./town { Event, Town }
 
 // The proofs stop at a remark's topic. This is what a player would take its words to mean.
@@ -158,4 +159,19 @@ test "each regular comes from their own haunt, and tells of all that can be seen
 
   visible = Happening.all.filter(what => what.is_seen_from(haunt) and is_worth_a_remark(what))
   expect topics == Set.of(visible)
+}
+
+test "each regular tells of each rush at their haunt, whether it's news or not" {
+  var rng = random.new(each(0..100))
+  town = busy_town(edit rng)
+  people = Crowd.new(town, edit rng).arrivals(0, hours.closing)
+  for event in town.events {
+    rush = rushes.caused_by(event.what) else continue
+    speakers = people
+      .filter(person => event.is_on(person.set_off))
+      .filter_map(person => person.remark)
+      .filter(remark => remark.about == event.what)
+      .map(remark => remark.by)
+    expect Set.of(speakers) == Set.of(Regular.all.filter(regular => regular.haunt == rush.from))
+  }
 }

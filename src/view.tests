@@ -1,8 +1,12 @@
 // A Session runs the view with no terminal.
 import random
+import ./crowd { Clue, Passerby }
 import ./evening { Evening }
+import ./floor
 import ./hours { Tick, at }
 import ./news { Verdict }
+import ./places { Place }
+import ./rushes { Rush }
 import ./town { Event, Happening, Town }
 import ./week { Week }
 
@@ -222,9 +226,9 @@ test "Enter leads from each report to the next evening, and from Friday's to the
   var player = Player.new()
   for day in ["Monday", "Tuesday", "Wednesday", "Thursday", "Friday"] {
     opening = player.press("\r")
-    has_new_headline = day is "Tuesday" | "Wednesday" | "Thursday"
-    expect opening.contains("{day} 18:00") and opening.contains("KIOSK") != has_new_headline
-    if has_new_headline { expect player.press("\r").contains("KIOSK") }
+    has_page = day is "Tuesday" | "Wednesday" | "Thursday"
+    expect opening.contains("{day} 18:00") and opening.contains("KIOSK") != has_page
+    if has_page { expect player.press("\r").contains("KIOSK") }
     player.skip_to_closing()
     expect player.screen().contains("{day} 21:00")
   }
@@ -645,4 +649,196 @@ test "Enter leaves the report from a later page, and the next report opens at it
   var player = Player.after_sales(20)
   expect player.press(right + "\r\r").contains("Tuesday 18:00")
   expect player.skip_to(hours.closing).contains("Tuesday 21:00") and player.app.report_page == 0
+}
+
+fn has_new_headline(screen: Str) -> Bool {
+  ["Fire alarm", "Coach canceled", "Swan loose"].any(title => screen.contains(title))
+}
+
+test "on Monday the new keys do nothing, and Tuesday waits on the page about the fire alarm" {
+  var player = Player.after([("acw", at(18, 10)), ("s", at(18, 16))])
+  expect not has_new_headline(player.screen())
+  screen = player.skip_to(hours.closing)
+  expect screen.contains("Goodwill 3 ") and not has_new_headline(screen)
+  expect screen.contains("Wrong notices: none") and screen.contains("Not news: none")
+
+  expect player.press("\r").contains("fire alarm") and player.wait(2).contains("Tuesday 18:00")
+  _ = player.press("\r")
+  expect player.wait(2).contains("Tuesday 18:02")
+}
+
+fn in_one_line(screen: Str) -> Text { screen.words().list().join(" ") }
+
+fn count_leads(text: Str) -> Int { [18, 19, 20].sum(hour => text.count(" at {hour}:")) }
+
+test "Tuesday has all that it had before there were rushes, and three of those" {
+  var player = Player.new(3)
+  player.skip_to_closing()
+  expect player.press("\r\r").contains("a Fire alarm")
+  expect not player.press("cw").contains("…") and player.verdicts().is_empty()
+
+  var text = in_one_line(player.skip_to(hours.closing))
+  if text.contains("(1 of 2)") { text += in_one_line(player.press(right)) }
+  for kept in [
+    "18:27 Sale on",
+    "19:36 Sale on",
+    "18:34 Trains stopped",
+    "19:00 Trains moving",
+    "19:45 Trains stopped",
+    "20:15 Trains moving",
+    "the flea market at 18:31",
+    "the flea market at 19:47",
+    "fans giving up at 18:52",
+    "a meeting that overran at 19:33",
+  ] {
+    expect text.contains(kept)
+  }
+
+  for hour in 18..21 {
+    times = List.filled_by(21, index => hours.text(at(hour, 5 + index)))
+    expect times.sum(time => text.count("{time} Fire alarm") + text.count("overran at {time}")) == 1
+  }
+
+  expect text.count("missed") + count_leads(text) == 10 + 3
+}
+
+fn rush(what: Happening, from: Tick) -> Event {
+  Event { what, from, until: from + 30 * hours.minute }
+}
+
+fn Player.people_with(self, clue: Clue) -> List<Passerby> {
+  @app.week.evening.passersby(0).filter(person => person.clues.has(clue))
+}
+
+// Whether the last step that each of them takes on the floor is onto that stairway.
+fn all_leave_by(people: [Passerby], place: Place) -> Bool {
+  not people.is_empty() and people.all(person => {
+    path = List
+      .filled_by(floor.longest_crossing, step => step)
+      .filter_map(step => floor.spot(person, person.arrival + step))
+    path.last()?.column == place.column
+  })
+}
+
+test "an alarm's runners come down after their walk, and leave by the Park stairs" {
+  var player = Player.during([rush(:fire_alarm, at(19, 10))])
+  _ = player.skip_to(at(19, 14) - 1)
+  expect player.people_with(:running).is_empty()
+  player.skip_to_closing()
+  expect all_leave_by(player.people_with(:running), :park)
+}
+
+test "an alarm is judged as it was at posting, with the walk from the Offices" {
+  (minutes, verdict) = each(
+    (9, "wrong -2"),
+    (18, "a scoop! +3"),
+    (20, "early +2"),
+    (25, "just in time +1"),
+    (35, "true, but late"),
+    (39, "true, but late"),
+    (41, "wrong -2"),
+  )
+
+  var player = Player.during([rush(:fire_alarm, at(19, 10))])
+  _ = player.skip_to(at(19, minutes))
+  _ = player.press("a")
+  expect player.wait(4).contains("Fire alarm {hours.text(at(19, minutes))} {verdict}")
+}
+
+test "a meeting's runners leave by the Buses stairs, and it's no fire alarm" {
+  var player = Player.during([rush(:late_meeting, at(19, 10))])
+  _ = player.skip_to(at(19, 18))
+  _ = player.press("a")
+  expect player.wait(4).contains("Fire alarm 19:18 wrong -2")
+  screen = player.skip_to(hours.closing)
+  expect all_leave_by(player.people_with(:running), :buses)
+  expect chart_cell(screen, "Fire alarm", at(19, 18)) == '✗'
+  expect screen.contains("False leads: a meeting that overran at 19:10")
+}
+
+test "each canceled coach is new news, and pays once" {
+  var player = Player.during([at(18, 20), at(19, 5)].map(time => rush(:coach_canceled, time)))
+  posts = [(at(18, 27), "a scoop! +3"), (at(18, 35), "posted before -1"), (at(19, 14), "early +2")]
+  for (time, verdict) in posts {
+    _ = player.skip_to(time)
+    _ = player.press("c")
+    expect player.wait(4).contains("Coach canceled {hours.text(time)} {verdict}")
+  }
+
+  screen = player.skip_to(hours.closing)
+  expect screen.contains("Goodwill 4 ") and screen.contains("Not news: 1, for -1 goodwill")
+  expect posts.map(post => chart_cell(screen, "Coach canceled", post.0)) == ['✓', '=', '✓']
+}
+
+test "Wendell says that a coach is only delayed, if he's a regular" {
+  goodwill = each(34, 35)
+  var player = Player.during([rush(:coach_delayed, at(20, 10))], goodwill)
+  expect not player.skip_to(at(20, 14)).contains("Wendell")
+  _ = player.skip_to(at(20, 16))
+  _ = player.press("c")
+  screen = player.wait(4)
+  expect screen.contains("Coach canceled 20:16 wrong -2")
+  expect screen.contains("Wendell (Buses): “") == (goodwill == 35)
+  expect screen.contains("only delayed") == (goodwill == 35)
+  expect all_leave_by(player.people_with(:suitcase), :store)
+}
+
+// Nine pieces of the old news, seven of the longest old false lead, and nine rushes. Those whose
+// bit is set in `news` are news.
+fn fullest_friday(news: Int) -> List<Event> {
+  var events: List<Event> = [Event { what: :called_off, from: at(19, 0), until: at(19, 22) }]
+  for hour in [18, 20] {
+    for what in [Happening.rain, :stoppage] { events.push(rush(what, at(hour, 10))) }
+  }
+
+  for index in 0..7 {
+    from = at(19, 30 + 4 * index)
+    events.push(Event { what: :long_meeting, from, until: from + 4 * hours.minute })
+  }
+
+  for index in 0..9 {
+    kind = Rush.all[index % 3]
+    what = if (news >> index) & 1 == 1 { kind.news } else { kind.lookalike }
+    events.push(rush(what, at(18 + index / 3, 5 + index)))
+  }
+
+  events.sorted_by(event => event.from)
+}
+
+test "the fullest report can be read in two pages, whichever rushes are news" {
+  news = each(0..512)
+  var player = Player.during(fullest_friday(news))
+  text = in_one_line(player.skip_to(hours.closing)) + in_one_line(player.press(right))
+  news_count = List.filled_by(9, index => (news >> index) & 1).sum()
+  expect text.count("missed") == 9 + news_count and count_leads(text) == 16 - news_count
+  for event in fullest_friday(news) {
+    time = hours.text(event.from)
+    expect text.contains("{event.what.title} at {time}")
+      != (event.what is :rain | :stoppage | :called_off | :fire_alarm | :coach_canceled
+        | :swan_loose)
+  }
+
+  expect text.contains("Wrong notices: none Not news: none enter") and text.contains("(2 of 2)")
+}
+
+test "the board shows nine notices being checked, and then what each earned or cost" {
+  var player = Player.during(fullest_friday(511))
+  _ = player.skip_to(at(18, 15))
+  expect board_of(player.press("rdtmgsacw")) == [
+    "r Raining           …  s Sale on         …",
+    "d Dry again         …  a Fire alarm      …",
+    "t Trains stopped    …  c Coach canceled  …",
+    "m Trains moving     …  w Swan loose      …",
+    "g Game ended early  …",
+    "",
+  ]
+
+  expect board_of(player.wait(4)) == [
+    "r Raining          +3  s Sale on        -2",
+    "d Dry again        -2  a Fire alarm     +2",
+    "t Trains stopped   +3  c Coach canceled +2",
+    "m Trains moving    -2  w Swan loose     +2",
+    "g Game ended early -2",
+    "Swan loose 18:15 early +2",
+  ]
 }
