@@ -21,8 +21,10 @@ import ./week { Day, Week }
 type Player =
   // Reads the clues as the guide says to, and sees only what the screen could show.
   | watcher
-  // Reasons in the same way, but from the tally and the clock alone.
+  // Reasons in the same way, but from the tally and the clock alone, and so leaves rushes alone.
   | tally_reader
+  // Reads the tally too, and takes every rush for news.
+  | tally_gambler
   // Posts each of these headlines at that interval in minutes, without looking.
   | guesser(List<Headline>, Int)
   // Never looks either, but learns from verdicts. After a wrong one, rests for that many minutes.
@@ -30,6 +32,9 @@ type Player =
   // Posts "Dry again" and "Trains moving" at 19:05 and 20:35, when a shower or a stoppage has
   // usually just ended. Tries again that many minutes after a wrong verdict comes back.
   | timekeeper(Int)
+  // Plays as the best timekeeper does, and also posts the headlines of the rushes at that many
+  // minutes past each hour.
+  | rush_guesser(Int)
 
 fn goodwill_after_a_week(player: Player, seed: Int) -> Int {
   var week = Week.new(seed)
@@ -40,6 +45,7 @@ fn goodwill_after_a_week(player: Player, seed: Int) -> Int {
       match player {
         :watcher => watch(edit week.evening, edit beliefs)
         :tally_reader => read_tally(edit week.evening, edit beliefs)
+        :tally_gambler => gamble(edit week.evening, edit beliefs)
         :guesser(headlines, interval) => if week.evening.now % (interval * minute) == 0 {
           for headline in headlines { week.evening.post(headline) }
         }
@@ -47,9 +53,12 @@ fn goodwill_after_a_week(player: Player, seed: Int) -> Int {
           probe(edit week.evening, :dry_again, :raining, rest)
           probe(edit week.evening, :trains_moving, :trains_stopped, rest)
         }
-        :timekeeper(rest) => {
-          keep_time(edit week.evening, :dry_again, rest)
-          keep_time(edit week.evening, :trains_moving, rest)
+        :timekeeper(rest) => keep_time(edit week.evening, rest)
+        :rush_guesser(minutes) => {
+          keep_time(edit week.evening, 3)
+          if week.evening.now % hours.hour == minutes * minute {
+            for rush in Rush.all { week.evening.post(rush.headline) }
+          }
         }
       }
 
@@ -93,6 +102,18 @@ fn watch(edit evening: Evening, edit beliefs: Set<Headline>) {
   }
 
   act_on(seen, is_exodus, edit evening, edit beliefs)
+  for rush in Rush.all {
+    if count_avoiding(evening, rush.clue, rush.from, rushes.destination(rush, false)) >= 2 {
+      post_once_an_hour(edit evening, rush.headline)
+    }
+  }
+}
+
+fn post_once_an_hour(edit evening: Evening, headline: Headline) {
+  since = evening.now - evening.now % hours.hour
+  if not evening.notices().any(notice => notice.headline == headline and notice.posted >= since) {
+    evening.post(headline)
+  }
 }
 
 // The marks in the last three minutes of the tally, as it's drawn.
@@ -114,6 +135,15 @@ fn read_tally(edit evening: Evening, edit beliefs: Set<Headline>) {
   seen = tally_marks(evening)
   is_exodus = count(seen, :scarf, [:stadium]) >= 4 and not is_snack_time(evening.now)
   act_on(seen, is_exodus, edit evening, edit beliefs)
+}
+
+fn gamble(edit evening: Evening, edit beliefs: Set<Headline>) {
+  read_tally(edit evening, edit beliefs)
+  if not (5 * minute < evening.now % hours.hour < 35 * minute) { return }
+  seen = tally_marks(evening)
+  for rush in Rush.all {
+    if count(seen, rush.clue, [rush.from]) >= 2 { post_once_an_hour(edit evening, rush.headline) }
+  }
 }
 
 fn act_on(seen: [Sighting], is_exodus: Bool, edit evening: Evening, edit beliefs: Set<Headline>) {
@@ -148,16 +178,19 @@ fn probe(edit evening: Evening, usual: Headline, opposite: Headline, rest: Int) 
   evening.post(usual)
 }
 
-fn keep_time(edit evening: Evening, headline: Headline, rest: Int) {
-  is_retry = evening.notices().last_where(notice => notice.headline == headline) is some(last)
-    and last.verdict is :wrong
-    and evening.now == last.checked + rest * minute
-  if is_retry or [at(19, 5), at(20, 35)].has(evening.now) { evening.post(headline) }
+fn keep_time(edit evening: Evening, rest: Int) {
+  for headline in [Headline.dry_again, :trains_moving] {
+    is_retry = evening.notices().last_where(notice => notice.headline == headline) is some(last)
+      and last.verdict is :wrong
+      and evening.now == last.checked + rest * minute
+    if is_retry or [at(19, 5), at(20, 35)].has(evening.now) { evening.post(headline) }
+  }
 }
 
 // These are the ones in README.md.
 fn blind_players() -> List<Player> {
   [0, 3, 7].map(rest => Player.timekeeper(rest))
+    + [15, 25, 35].map(minutes => Player.rush_guesser(minutes))
     + [10, 30, 60].map(interval => Player.guesser([:dry_again, :trains_moving], interval))
     + [4, 20, 30, 34, 40].map(rest => Player.prober(rest))
     + [4, 20, 60].map(interval => Player.guesser(Headline.all, interval))
@@ -165,6 +198,22 @@ fn blind_players() -> List<Player> {
 
 test "a careful watcher wins every regular" {
   expect regulars.won_by(goodwill_after_a_week(:watcher, each(0..8))).size == 8
+}
+
+fn weeks_with_every_regular(player: Player, week_count: Int) -> Int {
+  List
+    .filled_by(week_count, index => goodwill_after_a_week(player, 400 + index))
+    .count(goodwill => regulars.won_by(goodwill).size == 8)
+}
+
+test "over many weeks, the watcher wins every regular in at least 19 of 20" {
+  set_time_limit(120s)
+  expect weeks_with_every_regular(:watcher, 100) >= 95
+}
+
+test "a reader of the tally does so in under half, whether or not they gamble on rushes" {
+  set_time_limit(120s)
+  expect weeks_with_every_regular(each(Player.tally_reader, :tally_gambler), 30) < 15
 }
 
 test "the watcher can't tell where a fan is going until they're past the Store's stairs" {

@@ -246,6 +246,16 @@ test "the farewell names only those who are regulars" {
   expect screen.count("☺") == 3 and screen.contains("Regulars 3/8, next at 24")
 }
 
+test "the last regular takes 110 goodwill" {
+  var short = Player.during([], 109), enough = Player.during([], 110)
+  expect short.screen().contains("Regulars 7/8, next at 110")
+  expect enough.screen().lines()[0].trim().ends_with("Regulars 8/8")
+
+  short.app.is_finished = true
+  farewell = short.screen()
+  expect farewell.contains("a stranger, won at 110 goodwill") and not farewell.contains("Noor")
+}
+
 test "the game starts with the guide, and the town waits whenever it's open" {
   var player = Player { app: App.new(1) }
   expect player.wait(2).contains("WHAT'S HAPPENING UPSTAIRS")
