@@ -69,9 +69,27 @@ spec fn could_cause(what: Happening, clue: Clue) -> Bool {
   }
 }
 
+// Someone who looks like part of a rush never misleads by where they go. This is written apart from
+// `rushes.destination` so that each checks the other.
+spec fn goes_with_reason(town: Town, time: Tick, from: Place, to: Place, clues: [Clue]) -> Bool {
+  if from is :offices and clues.has(:running) {
+    (to is :park and town.is_on(:fire_alarm, time))
+      or (to is :buses and (town.is_on(:late_meeting, time) or town.is_on(:long_meeting, time)))
+  } else if from is :buses and clues.has(:suitcase) {
+    (to is :station and town.is_on(:coach_canceled, time))
+      or (to is :store and town.is_on(:coach_delayed, time))
+  } else if from is :park and clues.has(:running) {
+    (to is :store and town.is_on(:swan_loose, time))
+      or (to is :stadium and town.is_on(:running_club, time))
+  } else {
+    true
+  }
+}
+
 pub spec fn is_honest(person: Passerby, town: Town) -> Bool {
   person.arrival >= person.set_off + person.from.walk_minutes * minute
     and every clue in person.clues { is_explained(clue, town, person.from, person.set_off) }
+    and goes_with_reason(town, person.set_off, person.from, person.to, person.clues)
     and if person.remark is some(remark) {
       person.from == remark.by.haunt
         and town.shows(remark.about, person.from, person.set_off)
@@ -207,6 +225,7 @@ fn set_off(
   edit rng: Rng,
 ) -> Passerby {
   proved require every clue in clues { is_explained(clue, town, from, time) }
+  proved require goes_with_reason(town, time, from, to, clues)
   claim is_honest(result, town) and (result.from, result.to, result.set_off) == (from, to, time)
   claim result.clues.has(:running) == clues.has(:running)
 
