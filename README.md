@@ -34,30 +34,45 @@ It needs a UTF-8 terminal of at least 80 by 24.
 | `r`, `d` | Post "Raining", or "Dry again" |
 | `t`, `m` | Post "Trains stopped", or "Trains moving" |
 | `g`, `s` | Post "Game ended early", or "Sale on" |
+| `a`, `c`, `w` | Post "Fire alarm", "Coach canceled" or "Swan loose", once it's on the board |
 | Space, `f` | Pause, or run the clock fast |
 | `?`, Enter, `q` | Read the guide, go on from a page, or quit |
+| ←, → | Turn the pages of the guide, or of a long report |
 
 A week is five evenings of about five minutes each, and isn't saved. After each one, a report shows
 what was really going on. Its chart marks a wrong notice ✗, one that wasn't news =, and any other ✓.
+
+Three evenings each bring a new headline. Its news and its lookalike both send a rush of people who
+leave the same marks in the tally, so you have to watch where they go.
+
+| From | Headline | Who comes down | Where they go | The lookalike |
+|-|-|-|-|-|
+| Tuesday | "Fire alarm" | Runners from the Offices | The Park | A meeting that overran: the Buses |
+| Wednesday | "Coach canceled" | Suitcases from the Buses | The Station | A delayed coach: the Store |
+| Thursday | "Swan loose" | Runners from the Park | The Store | The running club: the Stadium |
 
 A correct notice earns 3 goodwill within 5 of the town's minutes, 2 within 10 and 1 within 20. Those
 minutes start when a clue could first have walked to you. After that it earns nothing, but is free.
 A wrong notice costs 2. A true one that isn't news costs 1, whether it has been so all evening or
 you've posted that news before. There are eight regulars to win, the first at 3 goodwill and the
-last at 80.
+last at 110.
 
 ## What's proved
 ### Clues and remarks
 - Every clue that a passerby carries, and every remark, comes from an event of a fitting kind that
   was going on where and when they set off. Nobody arrives sooner than the walk from there.
+- A runner from the Offices or the Park, or a suitcase from the Buses, is always bound for one of the
+  two stairways in the table above, and what that stairway stands for was going on as they set off.
 - The evening hands the screen those who have arrived, all of them and nobody else.
 - A remark is heard only from someone who is a regular at that moment, and is in front of the kiosk.
   No regular passes it with a remark unheard during opening hours. Showing it is only tested.
 - When the floor picks someone out by name, it's the name of a regular.
 
 ### Notices
-- A notice is always taken, with the time on the clock, unless the kiosk has closed or the same
-  headline was posted in the last four minutes. Time passing never changes a notice or its verdict.
+- A notice is always taken, with the time on the clock, unless the kiosk has closed, its headline
+  isn't on the board, or the same one was posted in the last four minutes. Time passing never changes
+  a notice or its verdict.
+- No notice is ever taken for a headline that isn't on the board.
 - A notice is marked wrong exactly if its headline was false at the time that it was posted, in the
   same town that the clues came from. A wrong one costs 2.
 - The first true report of a change never costs anything, however late it is. Any other true notice
@@ -74,8 +89,9 @@ last at 80.
 ## Where the proofs stop
 They take these on trust, and tests check each of them:
 - Where each happening can be seen, and how long each walk is.
-- Which events make each headline true.
-- That anyone comes down at all, which stairway they make for, and their path across the floor.
+- Which events make each headline true, and which headlines are on each evening's board.
+- That anyone comes down at all, which stairway those who aren't in a rush make for, and everyone's
+  path across the floor.
 - That a remark's words mean what its topic is, and say nothing untrue besides. The tests know only
   a list of phrases, so a new wording needs a reader too.
 
@@ -87,33 +103,41 @@ panics. The board checks at run time that nothing is posted after closing.
   have faces, and that a remark appears as its speaker is drawn at the kiosk, or soon after if
   others are talking, and stays for at least one of the town's minutes.
 - That nothing on the screen gives away a verdict before it's back, or the town before closing.
+- That the tally would have been the same, mark for mark, had any rushes been the other.
+- When rushes come, how many people they send, how often they're news, and that they leave the rest
+  of a seed's events as they were.
 - That the town is consistent, that a train or a crowd that's due never goes missing before its
   cause, and that each regular does come down with something to say.
 - That each piece of news reaches the concourse in time to be posted. The crowd is random, so this
   is very likely and not certain.
-- That watching beats guessing, with the players below on 20 weeks. A careful watcher wins all eight
-  regulars, and none who never looks averages a fifth of its goodwill. Better blind play isn't ruled
-  out.
+- That watching beats guessing, with the players below on 20 to 100 weeks. A careful watcher wins all
+  eight regulars in at least 19 weeks of 20, and a reader of the tally in under half. None who never
+  looks averages a fifth of the watcher's goodwill. Better play of either kind isn't ruled out.
 - That each cell of the report's chart has the mark of the worst notice in it, so that a wrong one
-  always shows as ✗, and that the longest report fits 80 by 24.
+  always shows as ✗, and that the longest report fits two pages of 80 by 24.
 - The seed, the keys, the rest of the report and the other screens.
 
-## Playing blind
-These are the players in src/balance.tests, measured on seeds 0 to 1,999. Only the first ever looks.
+## Watching and guessing
+These are the players in src/balance.tests, measured on seeds 0 to 1,999. The watcher knows where
+someone is going only from the stairways that it has seen them pass or take. The next two read the
+tally as it's drawn, and the clock. The rest never look. Nobody listens to the regulars.
 
 | Player | Average goodwill | Best week | Regulars |
 |-|-:|-:|-|
-| A careful watcher | 102 | 124 | All eight, every week |
+| A careful watcher | 132 | 171 | All eight in 99% of weeks |
+| One who reads only the tally, and leaves rushes alone | 98 | 119 | All eight in 4% of weeks |
+| The same, but taking every rush for news | 96 | 150 | All eight in 18% of weeks |
 | "Dry again" and "Trains moving" at 19:05 and 20:35, and again 7 minutes after a wrong verdict | 7.8 | 27 | Usually one or two, and four at most |
 | The same, but again after 3 minutes, or at once | 7.9, 6.3 | 27 | Usually one or two, and four at most |
-| Those two headlines every 60, 30 or 10 minutes | -5, -9, -33 | 6 | Almost never one |
+| The one who waits 3 minutes, with the new headlines too at 15, 25 or 35 past each hour | -7, 2.5, -6 | 38 | Usually none, and five at most |
+| "Dry again" and "Trains moving" every 60, 30 or 10 minutes | -5, -9, -33 | 6 | Almost never one |
 | Those two until one is wrong, then its opposite, and a rest of 4 to 40 minutes | -56 to -109 | -34 | None |
-| Every headline every 60, 20 or 4 minutes | -20, -64, -398 | -9 | None |
+| Every headline on the board every 60, 20 or 4 minutes | -38, -102, -627 | -27 | None |
 
 ## The code
 | Files in src/ | What they have |
 |-|-|
-| hours, places, town, schedule | The hidden town, and what happens there |
+| hours, places, town, schedule, rushes | The hidden town, and what happens there |
 | crowd, floor, regulars | Who comes down, where they walk, and what they say |
 | news, board | What a notice can say, and how it's judged |
 | evening, week, app | The state of a game |

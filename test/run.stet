@@ -30,6 +30,8 @@ fn main() {
   terminal = Exec.stream(child, :input) else panic("it has no terminal")
   var screen = tui.Pane.new(80, 24, 0)
   wait_for(terminal, edit screen, "WHAT'S HAPPENING UPSTAIRS")
+  terminal.add("\x1b[C".bytes)
+  wait_for(terminal, edit screen, "Swan loose")
   terminal.add("\r".bytes)
   wait_for(terminal, edit screen, "18:01")
   terminal.add("g".bytes)
