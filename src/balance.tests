@@ -305,10 +305,10 @@ test "each piece of news reaches the concourse while it would still pay to post 
 }
 
 // Searches found some thin weeks. A shower sends just two wet umbrellas from beyond the Park in
-// time in 11957, and just one in 332132. In 64066 and 340734 a shower ends shortly before closing,
-// and in the second only three dry people get down in time.
+// time in 3685 and 8066, and just one in 105484. In 64066 and 340734 a shower ends shortly before
+// closing. 11957 and 332132 have showers that are thin but for a rush or a regular.
 test "so does all the news of a real week" {
-  var week = Week.new(each(0, 1, 11957, 64066, 332132, 340734))
+  var week = Week.new(each(0, 1, 3685, 8066, 11957, 64066, 105484, 332132, 340734))
   for _ in Day.all {
     week.open_tomorrow()
     while week.evening.now < hours.closing - 1 { week.evening.tick() }
