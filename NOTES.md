@@ -1,7 +1,11 @@
 # Notes
 
 ## Open questions
-None.
+- **Should it pay to hold news back for the late edition?** The ticket gives 1 more to every paying
+  notice from 20:00 on Friday. Then rain that starts at 19:57 would earn 3 at 19:59 and 4 at 20:00,
+  against rule 5, which the ticket doesn't name. So rule 5 is kept, and the extra is left off in
+  just the cases where it would break it (the first of the other rules). If waiting may pay, rule 5
+  needs an exception, and that limit can go.
 
 ## Rules that must always hold
 1. **No clue is made up.** Every umbrella, scarf, bag, suitcase, runner and remark comes from
@@ -22,8 +26,15 @@ None.
 9. **If a notice was wrong, the report's chart has a ✗ in its cell.**
 10. **The tally never tells a rush's news from its lookalike.** Had any rush been the other, the
     tally would have been the same all evening, mark for mark, the regulars' marks included.
+11. **The amounts that I'm shown for an evening's notices add up to the change in my goodwill.**
+12. **Only the late edition pays extra,** which is 1 for a notice that earns something and is posted
+    on Friday from 20:00 until closing. Monday to Thursday pay by the plain scale.
 
 ## Other rules
+- In the late edition, news that broke before 20:00 never earns more than it would have just before
+  20:00. So it gets the extra only once its verdict has dropped a step since then. Rain from 19:57
+  is "a scoop! +3" until 20:04, "early +3" until 20:09, and "just in time +2" until 20:19.
+- The extra goes by when a notice was posted, not by when its verdict comes back.
 - A verdict comes back four of the town's minutes after the notice, or at closing if that's sooner.
   Until then, nothing shows what it earned or cost, and the key for that headline does nothing, for
   free. A key that's held past the verdict posts again, and that notice is judged like any other.
