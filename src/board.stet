@@ -7,13 +7,16 @@ import ./town { Town }
 pub const checking_time = 4 * minute
 
 // The verdict is fixed when the notice is posted, but the player doesn't learn it until `checked`.
-pub data Notice { headline: Headline, posted: Tick, checked: Tick, verdict: Verdict }
+// `goodwill` is what it earns or costs.
+pub data Notice { headline: Headline, posted: Tick, checked: Tick, verdict: Verdict, goodwill: Int }
 
 pub type Board { pub readonly town: Town, pub readonly notices: List<Notice> = [] }
   // A notice is called wrong exactly if it was false when it was posted.
   claim every notice in @notices {
     (notice.verdict is :wrong) == not notice.headline.is_true(@town, notice.posted)
   }
+
+  claim every notice in @notices { notice.goodwill == notice.verdict.goodwill }
 
   // A notice that pays gets what the scale gives for the age of its news.
   claim every notice in @notices {
@@ -125,7 +128,7 @@ pub fn Board.post(edit self, headline: Headline, now: Tick) {
   if @is_checking(headline, now) { return }
   verdict = @judge(headline, now)
   checked = min(now + checking_time, hours.closing)
-  @notices.push(Notice { headline, posted: now, checked, verdict })
+  @notices.push(Notice { headline, posted: now, checked, verdict, goodwill: verdict.goodwill })
 }
 
 fn Board.judge(self, headline: Headline, now: Tick) -> Verdict {
@@ -157,12 +160,12 @@ pub proof fn waiting_never_pays(board: Board, headline: Headline, sooner: Tick, 
 pub fn Board.goodwill(self, time: Tick) -> Int {
   claim result == earned_by(self, time)
 
-  @notices.sum(notice => if notice.checked <= time { notice.verdict.goodwill } else { 0 })
+  @notices.sum(notice => if notice.checked <= time { notice.goodwill } else { 0 })
 }
 
 // Each notice counts once, from four minutes after it was posted or from closing.
 pub spec fn earned_by(board: Board, time: Tick) -> Int {
   board.notices
     .filter(notice => time >= notice.posted + 4 * minute or time >= hours.closing)
-    .sum(notice => notice.verdict.goodwill)
+    .sum(notice => notice.goodwill)
 }

@@ -90,7 +90,7 @@ fn draw_notices(edit frame: Frame, evening: Evening) {
     if evening.now < notice.checked {
       frame.append(" …", stage.plain)
     } else {
-      amount = stage.signed(notice.verdict.goodwill)
+      amount = stage.signed(notice.goodwill)
       frame.append(amount.pad_start(2), notice_style(notice, evening.now))
     }
   }
@@ -105,7 +105,7 @@ fn draw_newest_verdict(edit frame: Frame, evening: Evening) {
   notice = evening.notices().last_where(posted => posted.checked <= evening.now) else return
   frame.put(notices_column, top_row + 1 + board_rows, "{notice.headline.title} ", stage.plain)
   frame.append("{hours.text(notice.posted)} ", stage.muted)
-  frame.append(verdict_text(notice.verdict), notice_style(notice, evening.now))
+  frame.append(verdict_text(notice), notice_style(notice, evening.now))
 }
 
 fn notice_style(notice: Notice, now: Tick) -> Style {
@@ -113,9 +113,9 @@ fn notice_style(notice: Notice, now: Tick) -> Style {
   Style { ..verdict_style(notice.verdict), reverse: is_fresh }
 }
 
-pub fn verdict_text(verdict: Verdict) -> Text {
-  if verdict.goodwill == 0 { return verdict.title }
-  "{verdict.title} {stage.signed(verdict.goodwill)}"
+pub fn verdict_text(notice: Notice) -> Text {
+  if notice.goodwill == 0 { return notice.verdict.title }
+  "{notice.verdict.title} {stage.signed(notice.goodwill)}"
 }
 
 pub fn verdict_style(verdict: Verdict) -> Style {

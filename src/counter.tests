@@ -84,7 +84,11 @@ test "an alarm and a meeting leave the same tally at every moment, whatever they
 }
 
 test "each verdict is shown with what it earned" {
-  expect Verdict.all.map(verdict => verdict_text(verdict)) == [
+  notices = Verdict.all.map(verdict => {
+    Notice { headline: :raining, posted: 0, checked: 0, verdict, goodwill: verdict.goodwill }
+  })
+
+  expect notices.map(notice => verdict_text(notice)) == [
     "a scoop! +3",
     "early +2",
     "just in time +1",

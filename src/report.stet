@@ -120,10 +120,7 @@ fn describe(item: News, town: Town, notices: [Notice]) -> Row {
   delay = (notice.posted - item.broke) / minute
   row + [
     Run { text: "posted {delay} min later".pad_end(22) },
-    Run {
-      text: counter.verdict_text(notice.verdict),
-      style: counter.verdict_style(notice.verdict),
-    },
+    Run { text: counter.verdict_text(notice), style: counter.verdict_style(notice.verdict) },
   ]
 }
 
@@ -153,7 +150,7 @@ fn mistakes(notices: [Notice]) -> Row {
 
 fn total(label: Str, mark: Mark, notices: [Notice]) -> Row {
   marked = notices.filter(notice => mark_of(notice.verdict) == mark)
-  cost = marked.sum(notice => notice.verdict.goodwill)
+  cost = marked.sum(notice => notice.goodwill)
   labeled(label, if marked.is_empty() { "" } else { "{marked.size}, for {cost} goodwill" })
 }
 

@@ -8,7 +8,7 @@ import ./news { Verdict }
 import ./places { Place }
 import ./rushes { Rush }
 import ./town { Event, Happening, Town }
-import ./week { Week }
+import ./week { Day, Week }
 
 const left: Text = "\x1b[D"
 const right: Text = "\x1b[C"
@@ -851,4 +851,48 @@ test "the board shows nine notices being checked, and then what each earned or c
     "g Game ended early -2",
     "Swan loose 18:15 early +2",
   ]
+}
+
+// A player who has posted nothing all week, and has just opened the kiosk on that day.
+fn Player.opening_on(day: Day, seed: Int) -> Player {
+  var player = Player.new(seed)
+  while player.app.week.day != day {
+    player.skip_to_closing()
+    _ = player.press("\r\r")
+  }
+
+  player
+}
+
+fn goodwill_on(screen: Str) -> Int {
+  screen.cut_text("Goodwill ").1?.cut(' ').0.to_int() else panic("no goodwill in {screen}")
+}
+
+// Adds up the numbers that have a sign.
+fn sum_of_amounts(text: Str) -> Int {
+  text.words().filter(word => word[0] is '+' | '-').sum(word => word.to_int() else panic("{word}"))
+}
+
+// One notice is posted at a time, so that each has its turn as the newest verdict.
+test "the amounts on the board, in words and in the report each add up to the goodwill" (
+  seed: Int,
+) {
+  var player = Player.opening_on(each(Day.all), seed), rng = random.new(seed), total = 0
+  headlines = player.app.week.evening.headlines
+  for time in hours.opening..at(20, 56) by 4 * hours.minute {
+    headline = headlines[rng.below(headlines.size)]
+    _ = player.press("{counter.key(headline)}")
+    screen = player.skip_to(time + 4 * hours.minute)
+    board = board_of(screen)
+    amount = sum_of_amounts(board[5])
+    total += amount
+    expect goodwill_on(screen) == total
+    expect in_one_line(board[..5].join(" ")).contains("{headline.title} {stage.signed(amount)}")
+  }
+
+  // These verdicts come back together at closing, so only the report has them.
+  _ = player.press("rdtmgsacw")
+  pages = Set.of([player.skip_to(hours.closing), player.press(right)]).keys()
+  shown = pages.sum(page => sum_of_amounts(page.lines()[1..].join(" ")))
+  expect shown == goodwill_on(pages[0])
 }
