@@ -7,21 +7,32 @@ import ./town { Town }
 pub const checking_time = 4 * minute
 
 // The verdict is fixed when the notice is posted, but the player doesn't learn it until `checked`.
-// `goodwill` is what it earns or costs.
+// `goodwill` is what it earns or costs, with any extra from the late edition.
 pub data Notice { headline: Headline, posted: Tick, checked: Tick, verdict: Verdict, goodwill: Int }
 
-pub type Board { pub readonly town: Town, pub readonly notices: List<Notice> = [] }
+pub type Board {
+  pub readonly town: Town,
+  pub readonly has_late_edition: Bool,
+  pub readonly notices: List<Notice> = [],
+}
   // A notice is called wrong exactly if it was false when it was posted.
   claim every notice in @notices {
     (notice.verdict is :wrong) == not notice.headline.is_true(@town, notice.posted)
   }
 
-  claim every notice in @notices { notice.goodwill == notice.verdict.goodwill }
-
-  // A notice that pays gets what the scale gives for the age of its news.
+  // Only a notice that earns something in the late edition gets more than its verdict's amount.
   claim every notice in @notices {
-    if notice.verdict.goodwill > 0 {
-      is_on_scale(@town, notice.headline, notice.posted, notice.verdict)
+    if @has_late_edition and notice.posted >= hours.at(20, 0) and notice.verdict.goodwill > 0 {
+      notice.verdict.goodwill <= notice.goodwill <= notice.verdict.goodwill + 1
+    } else {
+      notice.goodwill == notice.verdict.goodwill
+    }
+  }
+
+  // A notice that pays gets what the scale gives for the age of its news, and any extra that's due.
+  claim every notice in @notices {
+    if notice.goodwill > 0 {
+      is_on_scale(@town, @has_late_edition, notice.headline, notice.posted, notice.goodwill)
     }
   }
 
@@ -33,7 +44,7 @@ pub type Board { pub readonly town: Town, pub readonly notices: List<Notice> = [
   // The same news never pays twice, and it's never free to post it again.
   claim every later in 0..@notices.size {
     every earlier in 0..later {
-      if @notices[later].verdict.goodwill >= 0 {
+      if @notices[later].goodwill >= 0 {
         is_other_news(@town, @notices[earlier], @notices[later].headline, @notices[later].posted)
       }
     }
@@ -41,7 +52,7 @@ pub type Board { pub readonly town: Town, pub readonly notices: List<Notice> = [
 
   // Nobody is charged for the truth, unless it had been so all evening or they'd already said so.
   claim every later, notice in @notices {
-    if notice.verdict.goodwill < 0 and notice.headline.is_true(@town, notice.posted) {
+    if notice.goodwill < 0 and notice.headline.is_true(@town, notice.posted) {
       is_so_all_evening(@town, notice.headline, notice.posted) or any earlier in 0..later {
         not is_other_news(@town, @notices[earlier], notice.headline, notice.posted)
       }
@@ -58,10 +69,25 @@ spec fn is_other_news(town: Town, earlier: Notice, headline: Headline, now: Tick
     or any time in earlier.posted..now { not headline.is_true(town, time) }
 }
 
-spec fn is_on_scale(town: Town, headline: Headline, now: Tick, verdict: Verdict) -> Bool {
+spec fn is_on_scale(
+  town: Town,
+  has_late_edition: Bool,
+  headline: Headline,
+  now: Tick,
+  goodwill: Int,
+) -> Bool {
   any broke: Tick {
     is_news_from(headline, town, broke, now)
-      and verdict.goodwill == news.reward(headline, now - broke)
+      and goodwill
+        == news.reward(headline, now - broke)
+          + if has_late_edition and is_due_extra(headline, broke, now) { 1 } else { 0 }
+  }
+}
+
+// It's 20:00 or later, and 1 more wouldn't beat posting that news at any time before 20:00.
+spec fn is_due_extra(headline: Headline, broke: Tick, now: Tick) -> Bool {
+  now >= hours.at(20, 0) and every sooner in broke..hours.at(20, 0) {
+    news.reward(headline, now - broke) + 1 <= news.reward(headline, sooner - broke)
   }
 }
 
@@ -83,11 +109,11 @@ spec fn is_first_report(board: Board, headline: Headline, now: Tick) -> Bool {
 }
 
 // The first true report of a change is free, any other true notice costs 1, and a false one 2.
-spec fn is_charged_fairly(board: Board, headline: Headline, now: Tick, verdict: Verdict) -> Bool {
+spec fn is_charged_fairly(board: Board, headline: Headline, now: Tick, goodwill: Int) -> Bool {
   if is_first_report(board, headline, now) {
-    verdict.goodwill >= 0
+    goodwill >= 0
   } else {
-    verdict.goodwill == if headline.is_true(board.town, now) { -1 } else { -2 }
+    goodwill == if headline.is_true(board.town, now) { -1 } else { -2 }
   }
 }
 
@@ -104,11 +130,18 @@ pub spec fn adds_notice(before: Board, after: Board, headline: Headline, now: Ti
   after.notices.last() is some(notice)
     and after.notices == before.notices + [notice]
     and (notice.headline, notice.posted) == (headline, now)
-    and (notice.verdict.goodwill > 0) == is_first_and_early(before, headline, now)
-    and is_charged_fairly(before, headline, now, notice.verdict)
+    and (notice.goodwill > 0) == is_first_and_early(before, headline, now)
+    and notice.goodwill == before.worth(headline, now)
+    and is_charged_fairly(before, headline, now, notice.goodwill)
 }
 
-pub fn Board.new(town: Town) -> Board { Board { town } }
+pub fn Board.new(town: Town, has_late_edition: Bool = false) -> Board {
+  Board { town, has_late_edition }
+}
+
+pub fn Board.is_late_edition(self, now: Tick) -> Bool {
+  @has_late_edition and now >= hours.late_edition
+}
 
 pub fn Board.is_checking(self, headline: Headline, now: Tick) -> Bool {
   @notices.any(notice => notice.headline == headline and now < notice.checked)
@@ -118,7 +151,7 @@ pub fn Board.is_checking(self, headline: Headline, now: Tick) -> Bool {
 pub fn Board.post(edit self, headline: Headline, now: Tick) {
   require now < hours.closing
 
-  claim @town == old @town
+  claim @town == old @town and @has_late_edition == old @has_late_edition
   claim if awaits_verdict(old self, headline, now) {
     @notices == old @notices
   } else {
@@ -128,14 +161,14 @@ pub fn Board.post(edit self, headline: Headline, now: Tick) {
   if @is_checking(headline, now) { return }
   verdict = @judge(headline, now)
   checked = min(now + checking_time, hours.closing)
-  @notices.push(Notice { headline, posted: now, checked, verdict, goodwill: verdict.goodwill })
+  @notices.push(Notice { headline, posted: now, checked, verdict, goodwill: @worth(headline, now) })
 }
 
 fn Board.judge(self, headline: Headline, now: Tick) -> Verdict {
   claim (result is :wrong) == not headline.is_true(@town, now)
   claim (result.goodwill > 0) == is_first_and_early(self, headline, now)
-  claim is_charged_fairly(self, headline, now, result)
-  claim if result.goodwill > 0 { is_on_scale(@town, headline, now, result) }
+  claim is_charged_fairly(self, headline, now, result.goodwill)
+  claim if result.goodwill > 0 { is_on_scale(@town, false, headline, now, result.goodwill) }
   claim if result.goodwill >= 0 {
     every notice in @notices { is_other_news(@town, notice, headline, now) }
   }
@@ -149,11 +182,25 @@ fn Board.judge(self, headline: Headline, now: Tick) -> Verdict {
   headline.promptness(now - broke)
 }
 
-// While a headline stays true, waiting to post it never earns more.
+// What a notice would earn or cost. In the late edition, one that earns anything earns 1 more.
+fn Board.worth(self, headline: Headline, now: Tick) -> Int {
+  usual = @judge(headline, now).goodwill
+  if usual <= 0 or not @is_late_edition(now) { return usual }
+
+  // Sooner never pays less, so holding news back for the late edition mustn't gain anything.
+  just_before = hours.late_edition - 1
+  if headline.broke_at(@town, now) is some(broke) and broke <= just_before {
+    return min(usual + 1, headline.promptness(just_before - broke).goodwill)
+  }
+
+  usual + 1
+}
+
+// While a headline stays true, waiting to post it never earns more, even in the late edition.
 pub proof fn waiting_never_pays(board: Board, headline: Headline, sooner: Tick, later: Tick) {
   require hours.opening <= sooner <= later
   require every time in sooner..=later { headline.is_true(board.town, time) }
-  claim board.judge(headline, sooner).goodwill >= board.judge(headline, later).goodwill
+  claim board.worth(headline, sooner) >= board.worth(headline, later)
 }
 
 // What the verdicts that have come back by then add up to.

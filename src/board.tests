@@ -1,3 +1,5 @@
+import random
+import ./helpers { busy_town }
 import ./hours { at }
 import ./town { Event }
 
@@ -113,4 +115,72 @@ test "goodwill counts a verdict once it's back, and all are back by closing" {
   board.post(:sale_on, hours.closing - 1)
   times = [at(18, 16) - 1, at(18, 16), hours.closing - 1, hours.closing]
   expect times.map(time => board.goodwill(time)) == [0, 3, 3, 1]
+}
+
+// What that notice comes to, if it's the evening's only one.
+fn amount(town: Town, headline: Headline, time: Tick, has_late_edition: Bool = true) -> Int {
+  var board = Board.new(town, has_late_edition)
+  board.post(headline, time)
+  board.goodwill(hours.closing)
+}
+
+fn rain_from(from: Tick) -> Town {
+  Town { events: [Event { what: :rain, from, until: from + 35 * minute }] }
+}
+
+test "the late edition pays 4, 3, 2 and nothing, from its first tick" {
+  town = rain_from(at(20, 0))
+  expect amount(town, :raining, at(20, 0)) == 4
+  for (deadline, before, after) in [(at(20, 7), 4, 3), (at(20, 12), 3, 2), (at(20, 22), 2, 0)] {
+    expect amount(town, :raining, deadline) == before
+    expect amount(town, :raining, deadline + 1) == after
+  }
+}
+
+test "the late edition charges the same for a wrong notice, a repeat, and what isn't news" {
+  var board = Board.new(eventful, has_late_edition: true)
+  for headline in [Headline.sale_on, :raining, :trains_moving] { board.post(headline, at(20, 1)) }
+  board.post(:sale_on, at(20, 5))
+  expect board.notices.map(notice => notice.goodwill) == [4, -2, 0, -1]
+  expect amount(Town {}, :dry_again, at(20, 1)) == -1
+}
+
+test "a notice from before 20:00 gets no extra, though its verdict comes back after" {
+  expect amount(rain_from(at(19, 57)), :raining, at(20, 0) - 1) == 3
+}
+
+test "news from before 20:00 gets the extra only where waiting for it gains nothing" {
+  times = [at(20, 0), at(20, 4), at(20, 4) + 1, at(20, 9) + 1, at(20, 19), at(20, 19) + 1]
+  expect times.map(time => amount(rain_from(at(19, 57)), :raining, time)) == [3, 3, 3, 2, 2, 0]
+  expect amount(rain_from(at(20, 0) - 1), :raining, at(20, 0)) == 3
+  expect amount(rain_from(at(19, 45)), :raining, at(20, 0)) == 1
+
+  // This stops being a scoop just as the late edition begins.
+  expect amount(rain_from(at(19, 53) - 1), :raining, at(20, 0)) == 3
+}
+
+test "a second shower gets the extra, though the first was still going just before 20:00" {
+  first = Event { what: :rain, from: at(19, 45), until: at(20, 1) }
+  town = Town { events: rain_from(at(20, 3)).events + [first] }
+  expect amount(town, :raining, at(20, 5)) == 4
+}
+
+test "the late edition adds 1 to whatever earns, unless posting sooner paid less" (seed: Int) {
+  var rng = random.new(seed)
+  town = busy_town(edit rng)
+  for headline in Headline.all {
+    var sooner: Int? = none
+    for time in at(19, 30)..hours.closing {
+      var expected = amount(town, headline, time, has_late_edition: false)
+      if time >= at(20, 0) and expected > 0 { expected += 1 }
+      if not headline.is_true(town, time) {
+        sooner = none
+      } else {
+        if sooner is some(paid) { expected = min(expected, paid) }
+        sooner = expected
+      }
+
+      expect amount(town, headline, time) == expected
+    }
+  }
 }

@@ -8,6 +8,9 @@ pub const hour = 60 * minute
 pub const opening = at(18, 0)
 pub const closing = at(21, 0)
 
+// When the late edition begins, on an evening that has one.
+pub const late_edition = at(20, 0)
+
 pub fn at(hours: Int, minutes: Int) -> Tick { hours * hour + minutes * minute }
 
 pub fn text(time: Tick) -> Text { "{time / hour}:{(time % hour / minute).zero_pad(2)}" }
