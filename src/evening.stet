@@ -32,21 +32,24 @@ pub fn Evening.new(
   edit rng: Rng,
   opening_goodwill: Int = 0,
   headlines: List<Headline> = Headline.all,
+  has_late_edition: Bool = false,
 ) -> Evening {
   claim result.board.town == town and result.notices().is_empty()
   claim result.now == hours.opening and result.opening_goodwill == opening_goodwill
-  claim result.headlines == headlines
+  claim result.headlines == headlines and result.has_late_edition() == has_late_edition
 
   Evening {
     now: hours.opening,
     headlines,
     opening_goodwill,
     crowd: Crowd.new(town, edit rng),
-    board: Board.new(town),
+    board: Board.new(town, has_late_edition),
   }
 }
 
 pub fn Evening.is_over(self) -> Bool { @now >= hours.closing }
+
+pub spec fn Evening.has_late_edition(self) -> Bool { @board.has_late_edition }
 
 // The town stays hidden until closing.
 pub fn Evening.revealed_town(self) -> Town? {
@@ -78,6 +81,7 @@ pub fn Evening.passersby(self, since: Tick) -> List<Passerby> {
 
 pub fn Evening.post(edit self, headline: Headline) {
   claim identical(self, Evening { ..old self, board: @board })
+  claim @board.has_late_edition == old @board.has_late_edition
 
   // It's refused only after closing, if the headline isn't on the board, or while it's being
   // checked. Otherwise one notice is added, which bears the time on the clock.

@@ -529,12 +529,15 @@ test "an evening takes about five minutes" {
 // 18:48 and from 20:02 to 20:31, there are sales from 18:13 and 19:42, and the trains never stop.
 fn Player.after(presses: [(Str, Tick)]) -> Player {
   var player = Player.new(3)
-  for (key, time) in presses {
-    _ = player.skip_to(time)
-    _ = player.press(key)
-  }
-
+  player.press_at(presses)
   player
+}
+
+fn Player.press_at(edit self, presses: [(Str, Tick)]) {
+  for (key, time) in presses {
+    _ = @skip_to(time)
+    _ = @press(key)
+  }
 }
 
 // What the report's chart has on that bar, in the cell for that time.
@@ -895,4 +898,89 @@ test "the amounts on the board, in words and in the report each add up to the go
   pages = Set.of([player.skip_to(hours.closing), player.press(right)]).keys()
   shown = pages.sum(page => sum_of_amounts(page.lines()[1..].join(" ")))
   expect shown == goodwill_on(pages[0])
+}
+
+// There's a fire alarm at 19:11, the rain stops at 20:01, and a coach is canceled at 20:24.
+fn Player.on_friday() -> Player { Player.opening_on(:friday, 41) }
+
+// A player whose Friday has just these events.
+fn Player.on_friday_with(events: [Event], goodwill: Int = 0) -> Player {
+  var player = Player.on_friday(), rng = random.new(1)
+  player.app.week.evening = Evening.new(Town { events }, edit rng, goodwill, has_late_edition: true)
+  player
+}
+
+fn Player.read_report(edit self) -> Text {
+  in_one_line(@skip_to(hours.closing)) + in_one_line(@press(right))
+}
+
+test "Friday's last hour pays 1 more for news, and charges the same for mistakes" {
+  var player = Player.on_friday()
+  for (key, time, verdict) in [
+    ("a", at(19, 18), "Fire alarm 19:18 a scoop! +3"),
+    ("d", at(20, 5), "Dry again 20:05 a scoop! +4"),
+    ("r", at(20, 10), "Raining 20:10 wrong -2"),
+    ("c", at(20, 29), "Coach canceled 20:29 a scoop! +4"),
+    ("c", at(20, 35), "Coach canceled 20:35 posted before -1"),
+  ] {
+    player.press_at([(key, time)])
+    expect player.wait(4).contains(verdict)
+  }
+
+  text = player.read_report()
+  for line in [
+    "19:11 Fire alarm posted 6 min later a scoop! +3",
+    "20:01 Dry again posted 3 min later a scoop! +4",
+    "20:24 Coach canceled posted 4 min later a scoop! +4",
+    "Wrong notices: 1, for -2 goodwill Not news: 1, for -1 goodwill",
+  ] {
+    expect text.contains(line)
+  }
+
+  farewell = player.press("\r")
+  expect farewell.contains("Goodwill 8   Regulars 2/8") and farewell.count("☺") == 2
+}
+
+test "each slower verdict has the extra too, unless it earns nothing" {
+  (minutes, verdict, amount) =
+    each((11, "early +3", 3), (18, "just in time +2", 2), (30, "true, but late", 0))
+  var player = Player.on_friday()
+  player.press_at([("d", at(20, minutes))])
+  board = board_of(player.wait(4))
+  expect board[5] == "Dry again 20:{minutes} {verdict}"
+  expect in_one_line(board[1]).starts_with("d Dry again {stage.signed(amount)} ")
+  player.skip_to_closing()
+  expect goodwill_on(player.press("\r")) == amount
+}
+
+test "Thursday's last hour is like any other" {
+  var player = Player.opening_on(:thursday, 41)
+  player.press_at([("t", at(20, 17))])
+  expect player.wait(4).contains("Trains stopped 20:17 a scoop! +3")
+}
+
+test "the extra comes back with the verdict, and wins a regular" {
+  var player = Player.on_friday()
+  player.press_at([("c", at(20, 29))])
+  waiting = player.skip_to(at(20, 32))
+  expect waiting.contains("c Coach canceled  …") and waiting.contains("Goodwill 0 ")
+  checked = player.skip_to(at(20, 34))
+  expect checked.contains("c Coach canceled +4") and checked.contains("Goodwill 4   Regulars 1/8")
+  expect checked.contains("Mrs. Ito, who comes from the Park, is now a regular.")
+}
+
+test "a verdict that comes back at closing has its extra" {
+  var player =
+    Player.on_friday_with([Event { what: :stoppage, from: at(20, 14), until: at(20, 48) }])
+  player.press_at([("m", at(20, 58))])
+  expect goodwill_on(player.skip_to(hours.closing - 1)) == 0
+  expect player.read_report().contains("20:48 Trains moving posted 10 min later early +3")
+  expect goodwill_on(player.press("\r")) == 3
+}
+
+test "holding a scoop back until 20:00 gains nothing" {
+  var player = Player.on_friday_with([rush(:rain, at(19, 56))])
+  player.press_at([("r", each(at(19, 59), at(20, 0)))])
+  screen = player.wait(4)
+  expect screen.contains("a scoop! +3") and goodwill_on(screen) == 3
 }

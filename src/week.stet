@@ -6,12 +6,12 @@ import ./rushes { Rush }
 import ./schedule
 
 // There are more false leads as the week goes on, and more regulars to see through them.
-pub table Day | title: Str  | red_herrings: Int | new_rush: Rush? {
-  monday      | "Monday"    | 2                 | none
-  tuesday     | "Tuesday"   | 4                 | :alarm
-  wednesday   | "Wednesday" | 5                 | :coach
-  thursday    | "Thursday"  | 6                 | :swan
-  friday      | "Friday"    | 7                 | none
+pub table Day | title: Str  | red_herrings: Int | new_rush: Rush? | has_late_edition: Bool {
+  monday      | "Monday"    | 2                 | none            | false
+  tuesday     | "Tuesday"   | 4                 | :alarm          | false
+  wednesday   | "Wednesday" | 5                 | :coach          | false
+  thursday    | "Thursday"  | 6                 | :swan           | false
+  friday      | "Friday"    | 7                 | none            | true
 }
 
 // Each kind comes every evening from its first.
@@ -27,6 +27,7 @@ pub type Week { pub readonly seed: Int, pub readonly day: Day, pub evening: Even
 pub fn Week.new(seed: Int) -> Week {
   claim result.seed == seed and result.day is :monday
   claim result.evening.notices().is_empty() and result.evening.goodwill() == 0
+  claim not result.evening.has_late_edition()
 
   Week { seed, day: :monday, evening: open(seed, :monday, 0) }
 }
@@ -38,7 +39,7 @@ fn open(seed: Int, day: Day, goodwill: Int) -> Evening {
   // The rushes have a stream of their own, so that the rest of the evening doesn't depend on them.
   var rush_rng = random.stream(seed, Day.all.size + Int(day))
   with_rushes = schedule.with_rushes(town, day.rushes(), edit rush_rng)
-  Evening.new(with_rushes, edit rng, goodwill, day.headlines())
+  Evening.new(with_rushes, edit rng, goodwill, day.headlines(), day.has_late_edition)
 }
 
 pub fn Week.tomorrow(self) -> Day? { Day.all.get(Int(@day) + 1) }
@@ -50,6 +51,7 @@ pub fn Week.open_tomorrow(edit self) {
     Int(@day) == Int(old @day) + 1
       and @evening.notices().is_empty()
       and @evening.goodwill() == max((old @evening).goodwill(), 0)
+      and @evening.has_late_edition() == (@day is :friday)
   } else {
     identical(self, old self)
   }

@@ -99,3 +99,18 @@ test "rushes come on top of the evening that a seed would have without them" (se
     expect week.evening.passersby(0) == without.evening.passersby(0)
   }
 }
+
+test "only Friday pays extra" (seed: Int) {
+  day = each(Day.all)
+  var evening = open(seed, day, 0)
+  while not evening.is_over() {
+    for headline in Headline.all { evening.post(headline) }
+    evening.tick()
+  }
+
+  for notice in evening.notices() {
+    if day is not :friday or notice.posted < hours.at(20, 0) {
+      expect notice.goodwill == notice.verdict.goodwill
+    }
+  }
+}
