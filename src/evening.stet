@@ -51,6 +51,8 @@ pub fn Evening.is_over(self) -> Bool { @now >= hours.closing }
 
 pub spec fn Evening.has_late_edition(self) -> Bool { @board.has_late_edition }
 
+pub fn Evening.is_late_edition(self) -> Bool { @board.is_late_edition(@now) and not @is_over() }
+
 // The town stays hidden until closing.
 pub fn Evening.revealed_town(self) -> Town? {
   claim (result is none) == (@now < hours.closing)

@@ -17,6 +17,9 @@ const scoring =
     + "costs 1 if it's been so all evening, or if you've posted that news before. Goodwill "
     + "wins regulars, who tell you what they've seen."
 
+const late_edition = "Friday from 20:00 is the late edition: a notice that earns anything earns 1 "
+  + "more, unless that would beat posting the same news sooner."
+
 const hints: List<(Clue, Text)> = [
   (:wet_umbrella, "Rain wets all but the Station and Store. The fountain wets only the Park."),
   (:rolled_umbrella, "It's dry, under a doubtful sky. Rain may be coming, or has just gone."),
@@ -76,6 +79,7 @@ fn draw_basics(edit frame: Frame) {
   }
 
   put_paragraph(edit frame, 17, scoring)
+  put_paragraph(edit frame, 21, late_edition)
 }
 
 fn put_paragraph(edit frame: Frame, row: Int, text: Str) {

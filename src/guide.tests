@@ -7,7 +7,7 @@ fn words_of(draw_page: fn(edit Frame)) -> Text {
 
 test "none of the guide is cut off or written over" {
   page = words_of((edit frame) => draw(edit frame, 0))
-  expect page.contains(introduction) and page.contains(scoring)
+  expect page.contains(introduction) and page.contains(scoring) and page.contains(late_edition)
   expect hints.all(((_, hint)) => page.contains(hint))
 
   second = words_of((edit frame) => draw(edit frame, 1))

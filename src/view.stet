@@ -130,6 +130,7 @@ fn draw_page_number(edit frame: Frame, page: Int, count: Int) {
 fn draw_header(edit frame: Frame, app: App) {
   evening = app.week.evening
   frame.put(1, 0, "{app.week.day.title} {hours.text(evening.now)} ", stage.strong)
+  if evening.is_late_edition() { frame.append("late edition ", stage.good) }
   frame.append(clock_status(app), stage.warm)
   stage.put_right(edit frame, 0, standing(evening.goodwill()), stage.strong)
 }

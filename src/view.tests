@@ -516,6 +516,11 @@ test "the guide gives both costs" {
   expect page.contains("A wrong one costs 2. A true one costs 1 if")
 }
 
+test "the guide explains the late edition" {
+  var player = Player.on(:guide)
+  expect in_one_line(player.screen()).contains("Friday from 20:00 is the late edition: ")
+}
+
 test "the kiosk shows the game's times, which tell an early end from a usual one" {
   var player = Player.new()
   expect player.screen().contains("Half-time 19:20, full time 20:25")
@@ -983,4 +988,39 @@ test "holding a scoop back until 20:00 gains nothing" {
   player.press_at([("r", each(at(19, 59), at(20, 0)))])
   screen = player.wait(4)
   expect screen.contains("a scoop! +3") and goodwill_on(screen) == 3
+}
+
+// What the top line says to the left of the goodwill.
+fn clock_of(screen: Str) -> Text { copy screen.cut_text("Goodwill").0.trim() }
+
+test "the top line says late edition from 20:00 until closing, beside paused or fast" {
+  var player = Player.on_friday()
+  expect clock_of(player.skip_to(at(20, 0) - 1)) == "Friday 19:59"
+  expect clock_of(player.skip_to(at(20, 0))) == "Friday 20:00 late edition"
+  expect clock_of(player.press(" ")) == "Friday 20:00 late edition paused"
+  expect clock_of(player.press(" f")) == "Friday 20:00 late edition fast"
+  expect clock_of(player.skip_to(hours.closing - 1)) == "Friday 20:59 late edition fast"
+  expect clock_of(player.skip_to(hours.closing)) == "Friday 21:00 closed"
+  expect clock_of(player.press("\r")) == "Friday 21:00 closed"
+}
+
+test "it never says so on another evening" {
+  var player = Player.opening_on(each(Day.all[..4]), 41)
+  for time in hours.opening..=hours.closing by 5 * hours.minute {
+    expect not player.skip_to(time).contains("late edition")
+  }
+}
+
+test "the top line has room for the late edition, as its extra wins the last regular" {
+  var player = Player.on_friday_with([rush(:swan_loose, at(20, 10))], 106)
+  player.press_at([("w" + each("", " ", "f"), at(20, 15))])
+  for time in at(20, 15)..at(20, 19) {
+    top = copy player.skip_to(time).lines()[0]
+    expect top.contains("late edition") and top.contains("paused ") == player.app.is_paused
+    expect top.ends_with(" Goodwill 106   Regulars 7/8, next at 110")
+  }
+
+  screen = player.skip_to(at(20, 19))
+  expect screen.contains("Swan loose 20:15 a scoop! +4")
+  expect screen.contains("Goodwill 110   Regulars 8/8")
 }
