@@ -57,6 +57,10 @@ A wrong notice costs 2. A true one that isn't news costs 1, whether it has been 
 you've posted that news before. There are eight regulars to win, the first at 3 goodwill and the
 last at 110.
 
+Friday from 20:00 until closing is the late edition, when a notice that earns anything earns 1 more:
+4, 3 or 2. It never pays to hold news back for it, since news from before 20:00 earns no more than
+it would have just before then.
+
 ## What's proved
 ### Clues and remarks
 - Every clue that a passerby carries, and every remark, comes from an event of a fitting kind that
@@ -81,7 +85,10 @@ last at 110.
 - A notice earns goodwill exactly if it's the first to report a change in the town, which still
   holds, within 20 minutes beyond the walk. It then earns 3, 2 or 1, by the scale above. The walk is
   from the nearest place where that news can be seen.
-- While a headline stays true, waiting to post it never earns more.
+- Such a notice earns 1 more exactly if it's posted in the late edition, and that wouldn't beat
+  posting the same news before 20:00. No other notice gets anything extra.
+- The late edition begins at 20:00. A week opens Friday with one, and no other evening.
+- While a headline stays true, waiting to post it never earns more, even across 20:00.
 - Goodwill counts each verdict once, from four minutes after the notice or from closing. Nothing
   asks the evening about goodwill or regulars at a time that's still to come. A week starts with 0,
   and each later evening with the total so far, or with 0 if that's negative.
@@ -103,6 +110,8 @@ panics. The board checks at run time that nothing is posted after closing.
   have faces, and that a remark appears as its speaker is drawn at the kiosk, or soon after if
   others are talking, and stays for at least one of the town's minutes.
 - That nothing on the screen gives away a verdict before it's back, or the town before closing.
+- That the amounts on the board, in the newest verdict and in the report add up to the change in
+  goodwill, and that the top line says "late edition" just when it is.
 - That the tally would have been the same, mark for mark, had any rushes been the other.
 - When rushes come, how many people they send, how often they're news, and that they leave the rest
   of a seed's events as they were.
@@ -124,15 +133,15 @@ tally as it's drawn, and the clock. The rest never look. Nobody listens to the r
 
 | Player | Average goodwill | Best week | Regulars |
 |-|-:|-:|-|
-| A careful watcher | 132 | 171 | All eight in 99% of weeks |
-| One who reads only the tally, and leaves rushes alone | 98 | 119 | All eight in 4% of weeks |
-| The same, but taking every rush for news | 96 | 150 | All eight in 18% of weeks |
-| "Dry again" and "Trains moving" at 19:05 and 20:35, and again 7 minutes after a wrong verdict | 7.8 | 27 | Usually one or two, and four at most |
-| The same, but again after 3 minutes, or at once | 7.9, 6.3 | 27 | Usually one or two, and four at most |
-| The one who waits 3 minutes, with the new headlines too at 15, 25 or 35 past each hour | -7, 2.5, -6 | 38 | Usually none, and five at most |
-| "Dry again" and "Trains moving" every 60, 30 or 10 minutes | -5, -9, -33 | 6 | Almost never one |
-| Those two until one is wrong, then its opposite, and a rest of 4 to 40 minutes | -56 to -109 | -34 | None |
-| Every headline on the board every 60, 20 or 4 minutes | -38, -102, -627 | -27 | None |
+| A careful watcher | 136 | 175 | All eight in 99.8% of weeks |
+| One who reads only the tally, and leaves rushes alone | 100 | 122 | All eight in 8% of weeks |
+| The same, but taking every rush for news | 100 | 154 | All eight in 25% of weeks |
+| "Dry again" and "Trains moving" at 19:05 and 20:35, and again 7 minutes after a wrong verdict | 8.7 | 29 | Usually one or two, and four at most |
+| The same, but again after 3 minutes, or at once | 8.8, 7.3 | 29 | Usually one or two, and four at most |
+| The one who waits 3 minutes, with the new headlines too at 15, 25 or 35 past each hour | -5, 4.7, -4 | 42 | Most often none, and five at most |
+| "Dry again" and "Trains moving" every 60, 30 or 10 minutes | -5, -8, -32 | 7 | Almost never one |
+| Those two until one is wrong, then its opposite, and a rest of 4 to 40 minutes | -54 to -107 | -30 | None |
+| Every headline on the board every 60, 20 or 4 minutes | -38, -99, -624 | -27 | None |
 
 ## The code
 | Files in src/ | What they have |

@@ -261,7 +261,7 @@ test "no player who never looks averages a fifth of a watcher's goodwill" {
 }
 
 // README.md reports this player's results, so the test fails if they get better or worse.
-test "posting at 19:05 and 20:35 averages about 8 goodwill" {
+test "posting at 19:05 and 20:35 averages 8 or 9 goodwill" {
   expect 6 * 20 <= goodwill_of_many_weeks(:timekeeper(7)) <= 10 * 20
 }
 
