@@ -65,45 +65,46 @@ it would have just before then.
 ### Clues and remarks
 - Every clue that a passerby carries, and every remark, comes from an event of a fitting kind that
   was going on where and when they set off. Nobody arrives sooner than the walk from there.
-- A runner from the Offices or the Park, or a suitcase from the Buses, is always bound for one of the
-  two stairways in the table above, and what that stairway stands for was going on as they set off.
-- The evening hands the screen those who have arrived, all of them and nobody else.
+- Where a rush is heading never misleads. A runner from the Offices or the Park, or a suitcase from
+  the Buses, is bound for the news's stairway or the lookalike's, as in the table above, and that
+  news or lookalike was going on as they set off.
+- The screen is told of everyone who has come down the stairs, and of nobody who is still on the way.
 - A remark is heard only from someone who is a regular at that moment, and is in front of the kiosk.
-  No regular passes it with a remark unheard during opening hours. Showing it is only tested.
-- When the floor picks someone out by name, it's the name of a regular.
+  A regular who has something to say always says it as they pass, while the kiosk is open.
+- Any name that's shown over a passerby is the name of one of your regulars.
 
 ### Notices
-- A notice is always taken, with the time on the clock, unless the kiosk has closed, its headline
-  isn't on the board, or the same one was posted in the last four minutes. Time passing never changes
-  a notice or its verdict.
-- No notice is ever taken for a headline that isn't on the board.
+- A notice is refused exactly if the kiosk has closed, its headline isn't on the board, or the same
+  one was posted in the last four minutes. Any other is taken, with the time on the clock. Time
+  passing never changes a notice or its verdict.
 - A notice is marked wrong exactly if its headline was false at the time that it was posted, in the
   same town that the clues came from. A wrong one costs 2.
 - The first true report of a change never costs anything, however late it is. Any other true notice
   costs exactly 1: either its headline has been true all evening, or it was posted earlier and has
   stayed true since. So the same news never pays twice.
-- A notice earns goodwill exactly if it's the first to report a change in the town, which still
-  holds, within 20 minutes beyond the walk. It then earns 3, 2 or 1, by the scale above. The walk is
-  from the nearest place where that news can be seen.
-- Such a notice earns 1 more exactly if it's posted in the late edition, and that wouldn't beat
-  posting the same news before 20:00. No other notice gets anything extra.
-- The late edition begins at 20:00. A week opens Friday with one, and no other evening.
+- A notice earns goodwill exactly if it's the first to report a change in the town, is still true,
+  and is posted within 20 minutes of when a clue could first have arrived. That goes by the walk from
+  the nearest place where the news can be seen. It then earns 3, 2 or 1, by the scale above.
+- On Friday from 20:00, such a notice earns 1 more, unless it would then earn more than the same news
+  did just before 20:00, even if no clue had arrived by then. No other notice gets anything extra.
 - While a headline stays true, waiting to post it never earns more, even across 20:00.
-- Goodwill counts each verdict once, from four minutes after the notice or from closing. Nothing
-  asks the evening about goodwill or regulars at a time that's still to come. A week starts with 0,
-  and each later evening with the total so far, or with 0 if that's negative.
+- Each notice counts once toward your goodwill and regulars, and only when its verdict is back: four
+  minutes after it's posted, or at closing if that's sooner.
+- A week starts with 0 goodwill, and each later evening with the total so far, or with 0 if that's
+  negative.
 
 ## Where the proofs stop
-They take these on trust, and tests check each of them:
-- Where each happening can be seen, and how long each walk is.
+The proofs take these on trust, and tests check each of them:
+- Where each happening can be seen, how long each walk is, and how much goodwill each regular needs.
 - Which events make each headline true, and which headlines are on each evening's board.
 - That anyone comes down at all, which stairway those who aren't in a rush make for, and everyone's
   path across the floor.
 - That a remark's words mean what its topic is, and say nothing untrue besides. The tests know only
   a list of phrases, so a new wording needs a reader too.
 
-They also end where drawing begins, apart from the names above, and don't say that the program never
-panics. The board checks at run time that nothing is posted after closing.
+Apart from the regulars' names, nothing is proved about what's drawn, so showing the right people,
+remarks, verdicts and amounts is only tested. Nor is it proved that the program never crashes. The
+board checks at run time that nothing is posted after closing.
 
 ## What's only tested
 - That the floor and the tally show just the people and clues that are there, that only regulars
