@@ -61,3 +61,59 @@ next trip was about something else in 2,317 of the 19,121 cases where someone wa
 - Better blind play, only in a rough model of the rain, trains and sales. The best play that I found
   averages about 17 a week there, which is under rule 7's limit of 27.
 - `q` doesn't ask before Monday's first tick, even with a notice posted. Nothing of worth is lost.
+
+## 2027-01-09, at 5ff3d1a
+A second review of the same code, which looked where the first didn't. One new bug, which is only
+cosmetic. I found no panic, and no wrong verdict or amount. The two bugs above are still open.
+
+### Bugs
+**1. Regulars who walk close together are shown under names that are nobody's.** (Minor.)
+
+*Input:* `--seed 0`, with the first seven regulars won by Thursday. I posted each piece of news three
+minutes after it broke, and had 75 goodwill. Watch the floor on Thursday from 18:24 to 18:28.
+
+*Right answer:* each name that's shown is a regular's. README.md lists as proved that "any name
+that's shown over a passerby is the name of one of your regulars".
+
+*What it did:* three regulars cross together under "Old TomMarisol" from 18:25 to 18:27, with no
+"Mrs. Ito", and then one label reads "Mrs.Marisol". On that seed's Tuesday, with 39 goodwill, it has
+"Mrs. Itoendell" at 20:10. In 200 weeks, 7% of the frames with a regular on the floor had a broken
+name. The lines of talk name the right speaker. A comment in the tests allows that two regulars "can
+cover each other", but README.md and NOTES.md don't.
+
+**More on the first review's bug 2: a regular may never tell of the rush at all.** With `--seed 7283`,
+Mrs. Ito sets off on Friday at 18:17, and a swan gets loose at 18:18. She makes two more trips within
+its 30 minutes, and talks of the fountain at 18:32 and the rain at 18:43. NOTES.md says that she tells
+of it on the first. That happened twice in 20,000 weeks. Of 660,000 times that a regular had a rush
+to tell of, 0.8% were heard more than 20 minutes beyond the walk.
+
+### For the owner to decide
+- **Does listening count as looking, in rule 7?** README.md says that none of its players listens to
+  the regulars. One who reads only the two lines of talk, and never the floor or the tally, averages
+  40.5 on seeds 0 to 1,999. That's 30% of the watcher's 136, where one who "never looks" must stay
+  under a fifth. They win seven regulars or more in 20% of weeks, and all eight once. They post "Dry
+  again" and "Trains moving" at 19:05 and 20:35, and again 3 minutes after a wrong verdict, each
+  only while Mrs. Ito or Mr. Osei, in that order, isn't a regular. They also post any news that a
+  remark tells of, unless they did so in the last 35 minutes and it hasn't come back wrong. SPEC.md
+  wants remarks to be useful, so I didn't count this as a bug.
+- **The report's minutes can seem to deny its verdict.** With `--seed 3`, Monday's sale is at 18:13,
+  and the guide allows 2 + 5 minutes for +3. "Sale on" at 18:20 is "posted 7 min later", and is "a
+  scoop! +3" up to 18:20:40 but "early +2" from 18:20:45. The player never sees seconds. The same
+  goes for the last minute of each step of the scale.
+- **The guide says that runners to the Buses are "only a meeting", but an alarm may be ringing too.**
+  NOTES.md allows the overlap, and the guide doesn't mention it. With `--seed 12`, Tuesday's alarm at
+  19:16 sends nine runners to the Park, while a meeting sends ten to the Buses. Those to the Buses
+  match or outnumber the alarm's own about once in 36 weeks.
+
+### What else I tried
+- 200 whole weeks through the screen, every frame, against a scorer written apart from the program.
+  They had 10,927 notices, with some on each side of each step of the scale, at opening, around 20:00
+  and on the last tick. The top line's goodwill, the report's totals and the chart's ✗ and = all
+  agreed. No remark was cut off or pushed off within a minute, and none waited three.
+- The crowds of 20,000 weeks. All the rain, trains, games and sales had witnesses while posting still
+  paid, and no regular was on the floor twice at once.
+- Remarks that are out of date, as NOTES.md allows. In 2,000 weeks, 1.7% of those about rain were
+  false when heard, under 0.1% of those about a rush's news, and none about a stoppage or a sale.
+- The built program in a terminal: held keys, a paste, function and control keys, capitals, bad UTF-8,
+  a terminal's replies, SIGSTOP for six seconds, a hangup, input or output that isn't a terminal,
+  `TERM=dumb`, `NO_COLOR`, and sizes from 0 by 0 to 600 by 200.
