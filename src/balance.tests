@@ -25,6 +25,9 @@ type Player =
   | tally_reader
   // Reads the tally too, and takes every rush for news.
   | tally_gambler
+  // Reads the tally more closely, every half minute, and takes a rush for news only while on course
+  // for less than that much goodwill. This is the player of the first review in REVIEWS.md.
+  | tally_planner(Int)
   // Posts each of these headlines at that interval in minutes, without looking.
   | guesser(List<Headline>, Int)
   // Never looks either, but learns from verdicts. After a wrong one, rests for that many minutes.
@@ -46,6 +49,7 @@ fn goodwill_after_a_week(player: Player, seed: Int) -> Int {
         :watcher => watch(edit week.evening, edit beliefs)
         :tally_reader => read_tally(edit week.evening, edit beliefs)
         :tally_gambler => gamble(edit week.evening, edit beliefs)
+        :tally_planner(aim) => plan(edit week.evening, week.day, aim)
         :guesser(headlines, interval) => if week.evening.now % (interval * minute) == 0 {
           for headline in headlines { week.evening.post(headline) }
         }
@@ -62,7 +66,8 @@ fn goodwill_after_a_week(player: Player, seed: Int) -> Int {
         }
       }
 
-      for _ in 0..minute { week.evening.tick() }
+      wait = if player is :tally_planner(_) { minute / 2 } else { minute }
+      for _ in 0..wait { week.evening.tick() }
     }
   }
 
@@ -116,19 +121,32 @@ fn post_once_an_hour(edit evening: Evening, headline: Headline) {
   }
 }
 
-// The marks in the last three minutes of the tally, as it's drawn.
-fn tally_marks(evening: Evening) -> List<Sighting> {
-  var frame = Frame.new((stage.columns, stage.rows)), seen = List<Sighting>()
+// The tally as it's drawn, with a strip of cells for each stairway.
+type Tally { strips: List<List<Char>> }
+
+fn Tally.new(evening: Evening) -> Tally {
+  var frame = Frame.new((stage.columns, stage.rows))
   counter.draw(edit frame, evening)
   screen = frame.text()
-  for index, row in screen.lines()[14..20] {
-    for mark in row.char_list()[25..33] {
-      clue = Clue.all.first_where(clue => figures.mark(clue) == "{mark}") else continue
-      seen.push((clue, Place.all[index]))
-    }
-  }
+  Tally { strips: screen.lines()[14..20].map(row => copy row.char_list()[9..33]) }
+}
 
-  seen
+// How many of that stairway's last cells have the clue's mark. Eight are about three minutes.
+fn Tally.count(self, clue: Clue, from: Place, cells: Size = 8) -> Int {
+  mark = figures.mark(clue).char_list()[0]
+  @strips[Int(from)].last_items(cells).count(cell => cell == mark)
+}
+
+fn Tally.shows(self, clue: Clue, from: [Place]) -> Bool {
+  from.any(place => @count(clue, place) > 0)
+}
+
+// The marks in the last three minutes of the tally.
+fn tally_marks(evening: Evening) -> List<Sighting> {
+  tally = Tally.new(evening)
+  Place.all.flat_map(place => {
+    Clue.all.flat_map(clue => List.filled(tally.count(clue, place), (clue, place)))
+  })
 }
 
 fn read_tally(edit evening: Evening, edit beliefs: Set<Headline>) {
@@ -163,6 +181,105 @@ fn act_on(seen: [Sighting], is_exodus: Bool, edit evening: Evening, edit beliefs
   if has_bags and beliefs.add(:sale_on) { posts.push(:sale_on) }
   if not has_bags { _ = beliefs.swap_remove(:sale_on) }
   for headline in posts { evening.post(headline) }
+}
+
+fn plan(edit evening: Evening, day: Day, aim: Int) {
+  tally = Tally.new(evening)
+  follow_rain(edit evening, tally)
+  follow_trains(edit evening, tally)
+
+  is_exodus = tally.count(:scarf, :stadium) >= if is_snack_time(evening.now) { 8 } else { 4 }
+  if is_exodus
+      and evening.now < schedule.full_time
+      and standing(evening, :game_ended_early) is none {
+    evening.post(:game_ended_early)
+  }
+
+  if tally.shows(:bag, [:store]) and not was_posted(evening, :sale_on, 42) {
+    evening.post(:sale_on)
+  }
+
+  for rush in Rush.all {
+    past_the_hour = evening.now % hours.hour - rush.from.walk_minutes * minute
+    if 5 * minute <= past_the_hour <= 28 * minute
+        and tally.count(rush.clue, rush.from) >= 2
+        and not was_posted(evening, rush.headline, 30)
+        and course(evening, day) < aim {
+      evening.post(rush.headline)
+    }
+  }
+}
+
+fn follow_rain(edit evening: Evening, tally: Tally) {
+  if open_for(evening, :raining, :dry_again) is some(ticks) {
+    if ticks > 8 * minute and tally.shows(:rolled_umbrella, [:park, :buses, :offices, :stadium]) {
+      evening.post(:dry_again)
+    }
+  } else if tally.shows(:wet_umbrella, [:buses, :offices, :stadium])
+      and not was_posted(evening, :dry_again, 8) {
+    evening.post(:raining)
+  }
+}
+
+fn follow_trains(edit evening: Evening, tally: Tally) {
+  has_luggage = tally.shows(:suitcase, [:station])
+  if open_for(evening, :trains_stopped, :trains_moving) is some(ticks) {
+    if ticks > 5 * minute and has_luggage { evening.post(:trains_moving) }
+    return
+  }
+
+  is_due = at(18, 6) <= evening.now <= at(18, 56) or at(19, 36) <= evening.now <= at(20, 26)
+  is_steady_detour = tally.count(:running, :station, 10) >= 3
+    and tally.count(:running, :station, 3) > 0
+    and tally.count(:running, :station, 12) > tally.count(:running, :station, 6)
+  if is_due
+      and is_steady_detour
+      and not has_luggage
+      and not was_posted(evening, :trains_moving, 8) {
+    evening.post(:trains_stopped)
+  }
+}
+
+fn was_posted(evening: Evening, headline: Headline, minutes: Int) -> Bool {
+  since = evening.now - minutes * minute
+  evening.notices().any(notice => notice.headline == headline and notice.posted > since)
+}
+
+// When that headline was last posted, unless it has come back wrong.
+fn standing(evening: Evening, headline: Headline) -> Tick? {
+  last = try evening.notices().last_where(notice => notice.headline == headline)
+  if last.checked <= evening.now and last.verdict is :wrong { none } else { last.posted }
+}
+
+// How long a story has been open. It opens with its first headline, and closes with its second.
+fn open_for(evening: Evening, first: Headline, second: Headline) -> Int? {
+  opened = try standing(evening, first)
+  is_closed = evening.notices().any(notice => notice.headline == second and notice.posted > opened)
+  if is_closed { none } else { evening.now - opened }
+}
+
+// The goodwill that the week is likely to end with, if the rushes are left alone from now on.
+fn course(evening: Evening, day: Day) -> Int {
+  open_stories = [(Headline.raining, Headline.dry_again), (:trains_stopped, :trains_moving)].count(
+    ((first, second)) => open_for(evening, first, second) is not none
+  )
+  being_checked = evening.notices().count(notice => {
+    evening.now < notice.checked and not Rush.all.any(rush => rush.headline == notice.headline)
+  })
+
+  // Each half of an evening has two of these three stories.
+  is_first_half = evening.now < at(19, 30)
+  half_began = if is_first_half { hours.opening } else { at(19, 30) }
+  stories_posted = [Headline.raining, :trains_stopped, :sale_on].count(
+    headline => standing(evening, headline) is some(posted) and posted >= half_began
+  )
+
+  evening.goodwill()
+    + 21 * (Int(Day.friday) - Int(day))
+    + 3 * (open_stories + being_checked)
+    + 5 * max(2 - stories_posted, 0)
+    + (if is_first_half { 11 } else { 0 })
+    + (if day is :friday { 0 } else { 2 })
 }
 
 // Posting what's usually so works as an alarm for its opposite, at a cost of 1 each time.
@@ -214,6 +331,13 @@ test "over many weeks, the watcher wins every regular in at least 19 of 20" {
 test "a reader of the tally does so in under half, whether or not they gamble on rushes" {
   set_time_limit(120s)
   expect weeks_with_every_regular(each(Player.tally_reader, :tally_gambler), 30) < 15
+}
+
+test "so does the first review's reader of the tally, who gambles only while behind" {
+  set_time_limit(120s)
+  player = Player.tally_planner(each(110, 115))
+  weeks = List.filled_by(100, seed => goodwill_after_a_week(player, seed))
+  expect weeks.count(goodwill => regulars.won_by(goodwill).size == 8) < 50
 }
 
 test "the watcher can't tell where a fan is going until they're past the Store's stairs" {
