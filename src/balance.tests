@@ -317,9 +317,9 @@ test "a careful watcher wins every regular" {
   expect regulars.won_by(goodwill_after_a_week(:watcher, each(0..8))).size == 8
 }
 
-fn weeks_with_every_regular(player: Player, week_count: Int) -> Int {
+fn weeks_with_every_regular(player: Player, week_count: Int, first_seed: Int = 400) -> Int {
   List
-    .filled_by(week_count, index => goodwill_after_a_week(player, 400 + index))
+    .filled_by(week_count, index => goodwill_after_a_week(player, first_seed + index))
     .count(goodwill => regulars.won_by(goodwill).size == 8)
 }
 
@@ -335,9 +335,15 @@ test "a reader of the tally does so in under half, whether or not they gamble on
 
 test "so does the first review's reader of the tally, who gambles only while behind" {
   set_time_limit(120s)
-  player = Player.tally_planner(each(110, 115))
-  weeks = List.filled_by(100, seed => goodwill_after_a_week(player, seed))
-  expect weeks.count(goodwill => regulars.won_by(goodwill).size == 8) < 50
+  expect weeks_with_every_regular(:tally_planner(each(110, 115)), 100, first_seed: 0) < 50
+}
+
+// Their aim moves with whatever the last regular needs. The first never gambles, and the last
+// always.
+test "and that reader does no better by gambling more or less" {
+  set_time_limit(120s)
+  aim = regulars.Regular.noor.goodwill + each(-1000, 0, 5, 1000)
+  expect weeks_with_every_regular(:tally_planner(aim), 100) < 50
 }
 
 test "the watcher can't tell where a fan is going until they're past the Store's stairs" {
