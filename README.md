@@ -55,7 +55,7 @@ A correct notice earns 3 goodwill within 5 of the town's minutes, 2 within 10 an
 minutes start when a clue could first have walked to you. After that it earns nothing, but is free.
 A wrong notice costs 2. A true one that isn't news costs 1, whether it has been so all evening or
 you've posted that news before. There are eight regulars to win, the first at 3 goodwill and the
-last at 110.
+last at 115.
 
 Friday from 20:00 until closing is the late edition, when a notice that earns anything earns 1 more:
 4, 3 or 2. It never pays to hold news back for it, since news from before 20:00 earns no more than

@@ -31,7 +31,7 @@ fn walkers(evening: Evening) -> List<(Passerby, Spot)> {
 // of them by posting the same headline over and over.
 fn watch(seed: Int, look: fn(Evening, Str)) {
   var rng = random.new(seed)
-  var evening = Evening.new(busy_town(edit rng), edit rng, 110)
+  var evening = Evening.new(busy_town(edit rng), edit rng, 115)
   while not evening.is_over() {
     evening.post(:sale_on)
     if evening.now % 29 == 0 { look(evening, picture(evening)) }

@@ -48,7 +48,7 @@ test "a regular who is won back speaks again" {
 }
 
 test "each regular is won at their own goodwill, and not a point before" {
-  needs = [3, 8, 15, 24, 35, 48, 63, 110]
+  needs = [3, 8, 15, 24, 35, 48, 63, 115]
   index = each(0..8)
   count = each(index, index + 1)
   goodwill = needs[index] - if count == index { 1 } else { 0 }

@@ -11,7 +11,7 @@ pub table Regular | title: Str | haunt: Place | goodwill: Int {
   wendell         | "Wendell"  | :buses       | 35
   priya           | "Priya"    | :offices     | 48
   old_tom         | "Old Tom"  | :park        | 63
-  noor            | "Noor"     | :station     | 110
+  noor            | "Noor"     | :station     | 115
 }
 
 pub fn won_by(goodwill: Int) -> List<Regular> {

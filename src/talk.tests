@@ -39,7 +39,7 @@ fn picture(evening: Evening) -> Text {
 test "three remarks that are made at once are all shown" {
   var rng = random.new(338)
   town = Town { events: [Event { what: :rain, from: at(18, 0), until: at(18, 20) }] }
-  var evening = Evening.new(town, edit rng, 110), screens = List<Text>()
+  var evening = Evening.new(town, edit rng, 115), screens = List<Text>()
   while evening.now < at(18, 20) {
     screens.push(picture(evening))
     evening.tick()
@@ -54,7 +54,7 @@ test "three remarks that are made at once are all shown" {
 
 test "every line of talk is on the screen for a minute or more, soon after it's said" (seed: Int) {
   var rng = random.new(seed)
-  var evening = Evening.new(busy_town(edit rng), edit rng, 110)
+  var evening = Evening.new(busy_town(edit rng), edit rng, 115)
   var screens = List<(Tick, Text)>()
   while evening.now < at(19, 0) {
     // These win and lose the last regular now and then, which also takes a row.

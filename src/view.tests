@@ -246,14 +246,14 @@ test "the farewell names only those who are regulars" {
   expect screen.count("☺") == 3 and screen.contains("Regulars 3/8, next at 24")
 }
 
-test "the last regular takes 110 goodwill" {
-  var short = Player.during([], 109), enough = Player.during([], 110)
-  expect short.screen().contains("Regulars 7/8, next at 110")
+test "the last regular takes 115 goodwill" {
+  var short = Player.during([], 114), enough = Player.during([], 115)
+  expect short.screen().contains("Regulars 7/8, next at 115")
   expect enough.screen().lines()[0].trim().ends_with("Regulars 8/8")
 
   short.app.is_finished = true
   farewell = short.screen()
-  expect farewell.contains("a stranger, won at 110 goodwill") and not farewell.contains("Noor")
+  expect farewell.contains("a stranger, won at 115 goodwill") and not farewell.contains("Noor")
 }
 
 test "the game starts with the guide, and the town waits whenever it's open" {
@@ -1012,15 +1012,15 @@ test "it never says so on another evening" {
 }
 
 test "the top line has room for the late edition, as its extra wins the last regular" {
-  var player = Player.on_friday_with([rush(:swan_loose, at(20, 10))], 106)
+  var player = Player.on_friday_with([rush(:swan_loose, at(20, 10))], 111)
   player.press_at([("w" + each("", " ", "f"), at(20, 15))])
   for time in at(20, 15)..at(20, 19) {
     top = copy player.skip_to(time).lines()[0]
     expect top.contains("late edition") and top.contains("paused ") == player.app.is_paused
-    expect top.ends_with(" Goodwill 106   Regulars 7/8, next at 110")
+    expect top.ends_with(" Goodwill 111   Regulars 7/8, next at 115")
   }
 
   screen = player.skip_to(at(20, 19))
   expect screen.contains("Swan loose 20:15 a scoop! +4")
-  expect screen.contains("Goodwill 110   Regulars 8/8")
+  expect screen.contains("Goodwill 115   Regulars 8/8")
 }
