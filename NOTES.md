@@ -1,11 +1,7 @@
 # Notes
 
 ## Open questions
-- **Should it pay to hold news back for the late edition?** The ticket gives 1 more to every paying
-  notice from 20:00 on Friday. Then rain that starts at 19:57 would earn 3 at 19:59 and 4 at 20:00,
-  against rule 5, which the ticket doesn't name. So rule 5 is kept, and the extra is left off in
-  just the cases where it would break it (the first of the other rules). If waiting may pay, rule 5
-  needs an exception, and that limit can go.
+None.
 
 ## Rules that must always hold
 1. **No clue is made up.** Every umbrella, scarf, bag, suitcase, runner and remark comes from
@@ -20,7 +16,8 @@
 7. **Watching beats guessing.** Over many weeks, no player who never looks averages a fifth of a
    careful watcher's goodwill. The watcher wins all eight regulars in at least 19 weeks of 20, and
    a player who reads only the tally in under half. Every piece of news can be spotted in time,
-   unless by rare chance too few witnesses come down.
+   unless by rare chance too few witnesses come down. Listening to regulars counts as looking, so a
+   player who never looks reads neither the floor, the tally nor the talk.
 8. **My first true report of a change never costs me anything.** Any other true notice costs
    exactly 1.
 9. **If a notice was wrong, the report's chart has a ✗ in its cell.**
@@ -32,8 +29,9 @@
 
 ## Other rules
 - In the late edition, news that broke before 20:00 never earns more than it would have just before
-  20:00. So it gets the extra only once its verdict has dropped a step since then. Rain from 19:57
-  is "a scoop! +3" until 20:04, "early +3" until 20:09, and "just in time +2" until 20:19.
+  20:00, even if no clue had arrived by then (rule 5). So it gets the extra only once its verdict
+  has dropped a step since then. Rain from 19:57 is "a scoop! +3" until 20:04, "early +3" until
+  20:09, and "just in time +2" until 20:19.
 - The extra goes by when a notice was posted, not by when its verdict comes back.
 - A verdict comes back four of the town's minutes after the notice, or at closing if that's sooner.
   Until then, nothing shows what it earned or cost, and the key for that headline does nothing, for
