@@ -1,9 +1,10 @@
 import random
-import ./crowd { Crowd }
+import ./crowd { Crowd, Passerby }
 import ./hours { Tick, at }
 import ./helpers { busy_town }
 import ./rushes
 import ./town { Event, Town }
+import ./week { Day, Week }
 
 // The proofs stop at a remark's topic. This is what a player would take its words to mean.
 table telltales(what: Happening) -> List<Text> {
@@ -174,4 +175,47 @@ test "each regular tells of each rush at their haunt, whether it's news or not" 
       .map(remark => remark.by)
     expect Set.of(speakers) == Set.of(Regular.all.filter(regular => regular.haunt == rush.from))
   }
+}
+
+fn trips_of(customer: Regular, people: [Passerby]) -> List<Passerby> {
+  people.filter(person => person.remark?.by == customer)
+}
+
+// From setting off until eight minutes after reaching the concourse.
+fn is_away(trip: Passerby, time: Tick) -> Bool {
+  trip.set_off <= time < trip.arrival + 8 * hours.minute
+}
+
+// Returns how many times a regular was away for the start of a rush, and set off again during it.
+fn expect_rushes_first(town: Town, people: [Passerby]) -> Int {
+  var count = 0
+  for event in town.events {
+    rush = rushes.caused_by(event.what) else continue
+    for customer in Regular.all.filter(customer => customer.haunt == rush.from) {
+      trips = trips_of(customer, people)
+      for index, trip in trips {
+        next = trips.get(index + 1) else continue
+        is_telling_already = trip.remark?.about == event.what and event.is_on(trip.set_off)
+        if is_away(trip, event.from) and event.is_on(next.set_off) and not is_telling_already {
+          expect next.remark?.about == event.what
+          count += 1
+        }
+      }
+    }
+  }
+
+  count
+}
+
+test "on the two evenings that the reviews found, nobody puts off telling of a rush" {
+  (seed, day) = each((0, Day.thursday), (7283, :friday))
+  var week = Week.new(seed)
+  loop {
+    while not week.evening.is_over() { week.evening.tick() }
+    if week.day == day { break }
+    week.open_tomorrow()
+  }
+
+  town = week.evening.revealed_town() else panic("it's closed")
+  expect expect_rushes_first(town, week.evening.passersby(0)) > 0
 }

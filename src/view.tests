@@ -1024,3 +1024,92 @@ test "the top line has room for the late edition, as its extra wins the last reg
   expect screen.contains("Swan loose 20:15 a scoop! +4")
   expect screen.contains("Goodwill 115   Regulars 8/8")
 }
+
+// The trips that a regular has made so far, in order.
+fn Player.trips_of(self, customer: Regular) -> List<Passerby> {
+  @app.week.evening.passersby(0).filter(person => person.remark?.by == customer)
+}
+
+// A player with every regular, at opening, on an evening when that customer will set off at that
+// minute to tell of dark clouds. These events follow, and `skipped` passes over such evenings.
+fn Player.after_clouds(customer: Regular, time: Tick, events: [Event], skipped: Int) -> Player {
+  town = Town { events: [Event { what: :clouds, from: time, until: events[0].from }] + events }
+  var found = 0
+  for seed in 0..2000 {
+    var rng = random.new(seed)
+    evening = Evening.new(town, edit rng, 115)
+    var later = copy evening
+    while later.now < time + 10 * hours.minute { later.tick() }
+    is_wanted = later.passersby(0).any(person => {
+      person.remark?.by == customer
+        and person.remark?.about == Happening.clouds
+        and person.set_off < time + hours.minute
+    })
+
+    if not is_wanted { continue }
+    found += 1
+    if found > skipped {
+      var player = Player.new()
+      player.app.week.evening = evening
+      return player
+    }
+  }
+
+  panic("{customer.title} never sets off then")
+}
+
+// Waits until that customer has made their second remark.
+fn Player.hear_again(edit self, customer: Regular) -> Text {
+  edit evening = @app.week.evening
+  while evening.remarks().count(heard => heard.remark.by == customer) < 2 {
+    expect not evening.is_over()
+    evening.tick()
+  }
+
+  @screen()
+}
+
+// The part of the screen that has the tally.
+fn tally_of(screen: Str) -> List<Text> {
+  screen.lines()[14..20].map(line => copy line.cut_text("│").0)
+}
+
+// She's away when it starts to rain, and when that rush starts a minute later.
+fn Player.with_priya_away(what: Happening, skipped: Int) -> Player {
+  Player.after_clouds(:priya, at(20, 7), [rush(:rain, at(20, 10)), rush(what, at(20, 11))], skipped)
+}
+
+test "Priya tells of an alarm before the rain that began first, while it still earns" {
+  var player = Player.with_priya_away(:fire_alarm, each(0..8))
+  screen = player.hear_again(:priya)
+  expect screen.lines()
+    .any(line => line.contains("Priya (Offices)") and line.contains("fire alarm"))
+  _ = player.press("a")
+  expect goodwill_on(player.wait(4)) > 115
+}
+
+test "she tells of a meeting at the same moment, and the tally is the same all evening" {
+  skipped = each(0..3)
+  var players =
+    [Happening.fire_alarm, :late_meeting].map(what => Player.with_priya_away(what, skipped))
+  for time in hours.opening..hours.closing by hours.minute {
+    expect tally_of(players[0].skip_to(time)) == tally_of(players[1].skip_to(time))
+  }
+
+  trips = players.map(player => player.trips_of(:priya)[1])
+  expect trips[0].remark?.about == Happening.fire_alarm
+  expect trips[1].remark?.about == Happening.late_meeting
+  expect floor.reaches_kiosk(trips[0]) == floor.reaches_kiosk(trips[1])
+}
+
+test "Mrs. Ito tells of a swan before the fountain and the rain" {
+  events = [
+    Event { what: :fountain_show, from: at(18, 18), until: at(18, 40) },
+    rush(:rain, at(18, 18) + 3),
+    rush(:swan_loose, at(18, 18) + 6),
+  ]
+
+  var player = Player.after_clouds(:ito, at(18, 17), events, each(0..8))
+  screen = player.hear_again(:ito)
+  expect screen.lines().any(line => line.contains("Mrs. Ito (Park)") and line.contains("swan"))
+}
