@@ -1,5 +1,6 @@
 import random
 import ./crowd { Crowd, Passerby }
+import ./floor
 import ./hours { Tick, at }
 import ./helpers { busy_town }
 import ./rushes
@@ -186,6 +187,10 @@ fn is_away(trip: Passerby, time: Tick) -> Bool {
   trip.set_off <= time < trip.arrival + 8 * hours.minute
 }
 
+fn is_about(trip: Passerby, event: Event) -> Bool {
+  trip.remark?.about == event.what and event.is_on(trip.set_off)
+}
+
 // Returns how many times a regular was away for the start of a rush, and set off again during it.
 fn expect_rushes_first(town: Town, people: [Passerby]) -> Int {
   var count = 0
@@ -195,8 +200,7 @@ fn expect_rushes_first(town: Town, people: [Passerby]) -> Int {
       trips = trips_of(customer, people)
       for index, trip in trips {
         next = trips.get(index + 1) else continue
-        is_telling_already = trip.remark?.about == event.what and event.is_on(trip.set_off)
-        if is_away(trip, event.from) and event.is_on(next.set_off) and not is_telling_already {
+        if is_away(trip, event.from) and event.is_on(next.set_off) and not is_about(trip, event) {
           expect next.remark?.about == event.what
           count += 1
         }
@@ -218,4 +222,65 @@ test "on the two evenings that the reviews found, nobody puts off telling of a r
 
   town = week.evening.revealed_town() else panic("it's closed")
   expect expect_rushes_first(town, week.evening.passersby(0)) > 0
+}
+
+// A Friday's town, with any of the other happenings crowded around the starts of its rushes.
+fn hectic_town(edit rng: random.Rng) -> Town {
+  var events = busy_town(edit rng).events
+  starts = events.filter(event => rushes.caused_by(event.what) is not none).map(event => event.from)
+  others = Happening.all.filter(what => rushes.caused_by(what) is none)
+  for what in rng.sample(others, rng.below(others.size + 1)) {
+    from = starts[rng.below(starts.size)] + rng.between(-12 * hours.minute, 3 * hours.minute)
+    events.push(Event { what, from, until: from + rng.between(1, 40 * hours.minute) })
+  }
+
+  Town { events: events.sorted_by(event => event.from) }
+}
+
+// Looks at ten such evenings, each with everyone who sets off in it.
+fn on_hectic_evenings(seed: Int, look: fn(Town, [Passerby])) {
+  var rng = random.new(seed)
+  for _ in 0..10 {
+    town = hectic_town(edit rng)
+    look(town, Crowd.new(town, edit rng).arrivals(0, hours.closing + hours.hour))
+  }
+}
+
+test "whatever happens while a regular is away, a rush that starts then comes first" (seed: Int) {
+  var count = 0
+  on_hectic_evenings(seed, (town, people) => { count += expect_rushes_first(town, people) })
+  expect count > 0
+}
+
+test "every regular brings word of each rush at their haunt while posting it would earn" (
+  seed: Int,
+) {
+  on_hectic_evenings(seed, (town, people) => {
+    for event in town.events {
+      rush = rushes.caused_by(event.what) else continue
+      for customer in Regular.all.filter(customer => customer.haunt == rush.from) {
+        trips = trips_of(customer, people).filter(trip => is_about(trip, event))
+        expect trips.size == 1
+        expect rush.headline.promptness(floor.reaches_kiosk(trips[0]) - event.from).goodwill > 0
+      }
+    }
+  })
+}
+
+// The weather is left out, since they don't always bother with that.
+test "a topic only waits while its regular is away, and is told if it's still going on" (
+  seed: Int,
+) {
+  on_hectic_evenings(seed, (town, people) => {
+    for customer in Regular.all {
+      trips = trips_of(customer, people)
+      for event in town.events {
+        if event.what.scene != :at(customer.haunt) or not is_worth_a_remark(event.what) { continue }
+        told_at = trips.first_where(trip => is_about(trip, event))?.set_off else event.until
+        for time in event.from + 3 * hours.minute..told_at {
+          expect trips.any(trip => is_away(trip, time))
+        }
+      }
+    }
+  })
 }
