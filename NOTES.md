@@ -58,8 +58,10 @@ None.
   minutes. Each rush is news with a chance of 2 in 5, and its headline is then true for 30 minutes.
 - Rushes come on top of a seed's other events, and may overlap them, even another meeting that
   overran. They change nobody else who comes down, except for the regulars.
-- A regular who is away when a rush starts at their haunt tells of it on their next trip, if that's
-  within its 30 minutes. Like any trip, one about a rush can make them miss something brief.
+- A regular who is away when a rush starts at their haunt, news or lookalike, tells of it on their
+  next trip, if they set off within its 30 minutes, whatever else has happened meanwhile. Other
+  topics wait for a later trip, if they're still going on. One who is there when it starts may first
+  set off about something that began before it, and then tells of the rush on the trip after.
 - Before its first evening, a headline isn't on the board or the chart, and its key does nothing.
   That evening opens with a page about it, which only Enter leaves. The guide has all three from
   the start.

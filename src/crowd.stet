@@ -175,27 +175,43 @@ fn rush_from(town: Town, event: Event, edit rng: Rng) -> List<Passerby> {
 }
 
 // A customer comes down soon after something happens at their haunt, but doesn't set off until
-// eight minutes after they last reached the concourse.
+// eight minutes after they last reached the concourse. They take things in the order that they
+// began, except that a rush which they've come back to goes first.
 fn visits(town: Town, customer: Regular, edit rng: Rng) -> List<Passerby> {
   claim every person in result { is_honest(person, town) }
 
   from = customer.haunt
-  var people = List<Passerby>(), back_at = schedule.start
+  var people = List<Passerby>(), told = List<Event>(), back_at = schedule.start
   for event in town.events {
-    time = max(event.from + rng.between(0, 3 * minute), back_at)
-    is_witness = event.is_on(time) and event.what.is_seen_from(from)
+    ready_at = event.from + rng.between(0, 3 * minute)
 
     // Most of them see the weather, and they'd drown each other out if they all came to say so.
     bothers = event.what.scene is not :outdoors or rng.chance(0.6)
-    if is_witness and bothers and regulars.is_worth_a_remark(event.what) {
+    if not (bothers and event.what.is_seen_from(from) and regulars.is_worth_a_remark(event.what)) {
+      continue
+    }
+
+    while not told.has(event) {
+      time = max(ready_at, back_at)
+      if not event.is_on(time) { break }
+
+      // As in `rush_from`, it mustn't matter whether a rush is the news or its lookalike.
+      topic = town.events.first_where(other => {
+        rushes.caused_by(other.what)?.from == from
+          and other.from <= back_at
+          and other.is_on(time)
+          and not told.has(other)
+      }) else event
+
       var person = set_off(town, time, from, beyond_the_kiosk(from, edit rng), [], edit rng)
       person.remark = Remark {
         by: customer,
-        about: event.what,
+        about: topic.what,
         wording: rng.below(regulars.wording_count),
       }
 
       back_at = person.arrival + 8 * minute
+      told.push(topic)
       people.push(person)
     }
   }
