@@ -1,9 +1,10 @@
 import random
 import ./crowd { Clue, Passerby }
 import ./floor { Spot }
-import ./hours
+import ./hours { at }
 import ./helpers { busy_town }
-import ./town { Town }
+import ./town { Event, Town }
+import ./week { Day }
 
 fn picture(evening: Evening) -> Text {
   var frame = Frame.new((stage.columns, stage.rows))
@@ -140,4 +141,76 @@ test "people come out of the stairway that has the sign for their place" {
   sign_row = if first.row < (north_row + south_row) / 2 { first.row - 2 } else { first.row + 1 }
   sign = screen.lines()[sign_row].char_list()[first.column - 7..].first_items(14)
   expect sign.map(cell => "{cell}").join("").lower_ascii().contains(from.name)
+}
+
+// Where the face of each regular on the floor belongs.
+fn faces_of(evening: Evening) -> List<(Regular, Spot)> {
+  walkers(evening).filter_map(((person, spot)) => {
+    customer = (try person.remark).by
+    if evening.goodwill() < customer.goodwill { return none }
+    (customer, Spot { ..spot, row: spot.row - 1 })
+  })
+}
+
+// It's just over the face, or level with it and no more than two cells away.
+fn is_by(face: Spot, row: Int, first: Int, last: Int) -> Bool {
+  (row == face.row - 1 and first < face.column < last)
+    or (row == face.row and first - 3 <= face.column <= last + 3)
+}
+
+fn is_letter(cell: Char) -> Bool { cell is 'a'..='z' | 'A'..='Z' }
+
+// Reads the floor as a player would, who can't tell a passerby's head from the letter o.
+fn expect_readable_names(evening: Evening) {
+  screen = picture(evening)
+  faces = faces_of(evening)
+  expect Set.of(spots_of("☺", screen)) == Set.of(faces.map(((_, face)) => face))
+
+  var name_count = 0
+  for row in north_row + 1..south_row - 1 {
+    line = screen.lines()[row]
+    var unnamed = copy line
+    for (customer, face) in faces {
+      (before, some(after)) = line.cut_text(customer.title) else continue
+      first = before.char_count()
+      expect is_by(face, row, first, first + customer.title.size - 1)
+      expect not before.char_list().last_items(1).any(cell => is_letter(cell))
+      expect not after.char_list().first_items(1).any(cell => is_letter(cell))
+      unnamed = unnamed.replace(customer.title, " ")
+      name_count += 1
+    }
+
+    expect unnamed.char_list().filter(cell => is_letter(cell) and cell != 'o') == []
+  }
+
+  // There's no room for a name just under the north wall.
+  if faces.any(((_, face)) => face.row > north_row + 1) { expect name_count > 0 }
+}
+
+test "three regulars who pass the kiosk four columns apart all have faces, and no name is broken" {
+  // These seeds have them in each of the six orders.
+  var rng = random.new(each(23, 555, 803, 956, 1074, 2732))
+  events = [
+    Event { what: :flea_market, from: at(18, 5), until: at(18, 17) },
+    Event { what: :sale, from: at(18, 5), until: at(18, 30) },
+  ]
+  var evening = Evening.new(Town { events }, edit rng, 63)
+  while evening.remarks().size < 2 and not evening.is_over() { evening.tick() }
+  faces = faces_of(evening)
+  expect Set.of(faces.map(((customer, _)) => customer)) == Set.of([Regular.old_tom, :ito, :marisol])
+  expect faces.map(((_, face)) => face.column).sorted() == [36, 40, 44]
+  expect_readable_names(evening)
+}
+
+fn expect_readable_names_until(edit evening: Evening, end: Int) {
+  while evening.now < end {
+    expect_readable_names(evening)
+    evening.tick()
+  }
+}
+
+test "nor is one at any moment of seed 0's week, with all eight regulars" {
+  set_time_limit(120s)
+  var evening = week.evening_of(0, each(Day.all), 115)
+  expect_readable_names_until(edit evening, hours.closing)
 }

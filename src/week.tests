@@ -7,6 +7,9 @@ fn Week.wait_for_closing(edit self) -> Town {
   @evening.revealed_town() else panic("it's closed")
 }
 
+// That evening of a seed's week, for a kiosk that opens it with that much goodwill.
+pub fn evening_of(seed: Int, day: Day, goodwill: Int) -> Evening { open(seed, day, goodwill) }
+
 test "a week is five different evenings, which can't be skipped" (seed: Int) {
   var week = Week.new(seed), towns = List<Town>()
   for day in Day.all {
