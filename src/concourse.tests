@@ -3,7 +3,7 @@ import ./crowd { Clue, Passerby }
 import ./floor { Spot }
 import ./hours { at }
 import ./helpers { busy_town }
-import ./town { Event, Town }
+import ./town { Event, Happening, Town }
 import ./week { Day }
 
 fn picture(evening: Evening) -> Text {
@@ -213,4 +213,27 @@ test "nor is one at any moment of seed 0's week, with all eight regulars" {
   set_time_limit(120s)
   var evening = week.evening_of(0, each(Day.all), 115)
   expect_readable_names_until(edit evening, hours.closing)
+}
+
+// Something starts at every haunt at about the same time, so that the regulars come down in a
+// bunch, among people with every kind of clue.
+test "however the regulars bunch up, each name is whole and by its owner, and hides no face" (
+  seed: Int,
+) {
+  set_time_limit(120s)
+  var rng = random.new(seed)
+  events = [Happening.stoppage, :sale, :long_meeting, :half_time, :flea_market, :recall, :rain].map(
+    what => Event { what, from: at(18, rng.below(4)), until: at(18, 30) }
+  )
+  town = Town { events: events.sorted_by(event => event.from) }
+  var evening = Evening.new(town, edit rng, 115)
+  expect_readable_names_until(edit evening, at(18, 30))
+}
+
+// One step apart on the north stairs, the second's face is just where the first's name would go.
+test "the same goes for two who come down one stairway together" {
+  var rng = random.new(each(0..40))
+  town = Town { events: [Event { what: :stoppage, from: at(18, 0), until: at(18, 30) }] }
+  var evening = Evening.new(town, edit rng, 115)
+  expect_readable_names_until(edit evening, at(18, 6))
 }
