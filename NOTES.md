@@ -26,6 +26,7 @@ None.
 11. **The amounts that I'm shown for an evening's notices add up to the change in my goodwill.**
 12. **Only the late edition pays extra,** which is 1 for a notice that earns something and is posted
     on Friday from 20:00 until closing. Monday to Thursday pay by the plain scale.
+13. **Every name that I can read on the floor is the whole name of one of my regulars who is there.**
 
 ## Other rules
 - In the late edition, news that broke before 20:00 never earns more than it would have just before
@@ -49,6 +50,10 @@ None.
 - A remark is about what the regular saw as they set off, so it may be out of date, but never a lie.
 - Only a regular's walk down takes its full time. They may be back at their haunt sooner than they
   could have walked there.
+- A regular's name is over their head, with a space on each side, and never hides a regular's face.
+  Where names don't all fit, those who came down first keep theirs, and at least one is shown.
+  Someone just under the north wall has none, and a name that their face is in the way of goes
+  beside its owner.
 - Each line of talk stays up for at least one of the town's minutes. When more than two come
   together, the later ones wait their turn, unless the kiosk closes first.
 - There are more false leads each evening, from two on Monday to seven on Friday, besides the

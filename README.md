@@ -152,4 +152,4 @@ tally as it's drawn, and the clock. The rest never look. Nobody listens to the r
 | news, board | What a notice can say, and how it's judged |
 | evening, week, app | The state of a game |
 | view, main | The keys, the choice of screen, and the terminal |
-| stage, concourse, figures, counter, talk, report, farewell, guide | Drawing |
+| stage, concourse, figures, name_tags, counter, talk, report, farewell, guide | Drawing |

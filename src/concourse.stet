@@ -2,7 +2,8 @@
 import extra/tui { Frame, Style }
 import ./evening { Evening }
 import ./figures
-import ./floor { north_row, south_row }
+import ./floor { Spot, north_row, south_row }
+import ./name_tags { Face }
 import ./places { Place, Wall, kiosk_column }
 import ./regulars { Regular }
 import ./stage
@@ -52,11 +53,17 @@ fn draw_crowd(edit frame: Frame, evening: Evening) {
     if floor.spot(person, now) is some(spot) { figures.draw(edit frame, person, spot, now) }
   }
 
+  var faces = List<Face>()
   for person in people {
     remark = person.remark else continue
-    if evening.is_regular(remark.by, now) and floor.spot(person, now) is some(spot) {
-      figures.draw_name(edit frame, remark.by.title, spot)
+    if evening.is_regular(remark.by, now) and floor.spot(person, now) is some(feet) {
+      faces.push(Face { owner: remark.by, spot: Spot { ..feet, row: feet.row - 1 } })
     }
+  }
+
+  for face in faces { figures.draw_face(edit frame, face.spot) }
+  for tag in name_tags.for_faces(faces) {
+    figures.draw_name(edit frame, tag.owner.title, tag.start)
   }
 }
 

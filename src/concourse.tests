@@ -1,6 +1,5 @@
 import random
 import ./crowd { Clue, Passerby }
-import ./floor { Spot }
 import ./hours { at }
 import ./helpers { busy_town }
 import ./town { Event, Happening, Town }
@@ -71,7 +70,7 @@ test "a clue can be seen on anybody who has nobody else near them" {
     watch(seed, (evening, screen) => {
       people = walkers(evening)
       for (person, spot) in people {
-        // This is as far as a regular's name reaches.
+        // This is as far as a name over a regular's head reaches.
         near = people.count(((_, other)) => {
           (other.column - spot.column).abs() <= 6 and (other.row - spot.row).abs() <= 2
         })
@@ -120,7 +119,7 @@ test "only a regular has a name and a face" {
     expect spots_of("☺", screen).all(face => faces.has(face))
     expect Regular.all.all(customer => present.has(customer) or not screen.contains(customer.title))
 
-    // Two of them can cover each other, and there's no room for a name just under the north wall.
+    // One who is alone always has a name, unless they're just under the north wall.
     if faces is [face] {
       regulars_seen += 1
       expect spots_of("☺", screen) == [face]

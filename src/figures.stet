@@ -55,11 +55,13 @@ pub fn draw(edit frame: Frame, person: Passerby, spot: Spot, now: Tick) {
 }
 
 // Picks a regular out from the crowd.
-pub fn draw_name(edit frame: Frame, name: Str, spot: Spot) {
-  frame.put(spot.column, spot.row - 1, "☺", stage.warm)
-  if spot.row - 2 > floor.north_row {
-    stage.put_centered(edit frame, spot.column, spot.row - 2, name, stage.warm)
-  }
+pub fn draw_face(edit frame: Frame, spot: Spot) {
+  frame.put(spot.column, spot.row, "☺", stage.warm)
+}
+
+// It has a space on each side, or a passerby's head could be read as one of its letters.
+pub fn draw_name(edit frame: Frame, name: Str, start: Spot) {
+  frame.put(start.column - 1, start.row, " {name} ", stage.warm)
 }
 
 test "a figure carries its clues, and faces the way that it's going" {
