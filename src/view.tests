@@ -1113,3 +1113,26 @@ test "Mrs. Ito tells of a swan before the fountain and the rain" {
   screen = player.hear_again(:ito)
   expect screen.lines().any(line => line.contains("Mrs. Ito (Park)") and line.contains("swan"))
 }
+
+// The sale starts at 18:13:40, and the walk from the Store is 2 minutes.
+test "the report's minutes change just when the verdict does" {
+  (minutes, seconds, delay, verdict) = each(
+    (13, 40, "posted within 1 min", "a scoop! +3"),
+    (20, 40, "posted within 7 min", "a scoop! +3"),
+    (20, 45, "posted within 8 min", "early +2"),
+    (25, 40, "posted within 12 min", "early +2"),
+    (25, 45, "posted within 13 min", "just in time +1"),
+    (35, 40, "posted within 22 min", "just in time +1"),
+    (35, 45, "posted within 23 min", "true, but late"),
+  )
+
+  var player = Player.after([("s", at(18, minutes) + seconds / 5)])
+  expect player.read_report().contains("18:13 Sale on {delay} {verdict} ")
+}
+
+test "the report has room for a long delay beside its verdict" {
+  var player = Player.during([Event { what: :called_off, from: at(18, 45), until: at(19, 7) }])
+  player.press_at([("g", hours.closing - 1)])
+  expect player.read_report()
+    .contains("18:45 Game ended early posted within 135 min true, but late")
+}
