@@ -117,11 +117,21 @@ fn describe(item: News, town: Town, notices: [Notice]) -> Row {
 
   notice = notices.first_where(notice => is_about(notice, item, town))
     else return row + [Run { text: "missed", style: stage.muted }]
-  delay = (notice.posted - item.broke) / minute
+  delay = minutes_taken(notice.posted - item.broke)
   row + [
     Run { text: "posted {delay} min later".pad_end(22) },
     Run { text: counter.verdict_text(notice), style: counter.verdict_style(notice.verdict) },
   ]
+}
+
+// How the report gives the age of the news that a notice was about.
+fn minutes_taken(age: Int) -> Int {
+  // Someone who takes these minutes to the guide's scale gets the verdict that the notice got.
+  claim every headline: Headline {
+    headline.promptness(result * minute) == headline.promptness(age)
+  }
+
+  age / minute
 }
 
 fn is_about(notice: Notice, item: News, town: Town) -> Bool {

@@ -166,3 +166,29 @@ test "the longest report without rushes fits one page, with every key held all e
   expect lines[18..22].join(" ").count("a meeting that overran at 19:") == 7
   expect lines[22] == "Wrong notices: 150, for -300 goodwill   Not news: 111, for -111 goodwill"
 }
+
+// The guide's scale, for a notice that took that many minutes beyond the walk.
+table verdict_in_guide(minutes: Int) -> Str {
+  ..=5    => "a scoop! +3"
+  6..=10  => "early +2"
+  11..=20 => "just in time +1"
+  else    => "true, but late"
+}
+
+test "whenever any news is posted, the minutes that are printed give the verdict beside them" (
+  seed: Int,
+) {
+  var rng = random.new(seed)
+  town = busy_town(edit rng)
+  for item in news.all_in(town) {
+    for time in item.broke..min(item.broke + 30 * minute, hours.closing) {
+      if not item.headline.is_true(town, time) { break }
+      var board = Board.new(town)
+      board.post(item.headline, time)
+      line = describe(item, town, board.notices).map(run => run.text).join("")
+      (before, some(after)) = line.cut_text(" min ") else panic("no minutes in {line}")
+      minutes = before.words().last()?.to_int() else panic("no number in {line}")
+      expect after.ends_with(" {verdict_in_guide(minutes - item.headline.source.walk_minutes)}")
+    }
+  }
+}
