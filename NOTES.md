@@ -27,6 +27,7 @@ None.
 12. **Only the late edition pays extra,** which is 1 for a notice that earns something and is posted
     on Friday from 20:00 until closing. Monday to Thursday pay by the plain scale.
 13. **Every name that I can read on the floor is the whole name of one of my regulars who is there.**
+14. **The report's minutes and the guide's scale always agree on a verdict.**
 
 ## Other rules
 - In the late edition, news that broke before 20:00 never earns more than it would have just before
@@ -41,6 +42,8 @@ None.
   news". A wrong notice doesn't make a later true one "posted before".
 - The report's chart marks a wrong notice ✗, one that cost 1 with =, and any other ✓. Where notices
   share a cell, ✗ goes before =, and = before ✓. Its "Not news" counts all that cost 1.
+- The report's "posted within N min" counts from when the news broke, so it includes the walk. N is
+  rounded up to a whole minute, and is at least 1.
 - A lucky guess is a correct notice, even if no clue has arrived yet.
 - A game ends early only if it's called off. Once it has, that stays true all evening.
 - A regular is lost if goodwill falls below what won them, and can be won back.

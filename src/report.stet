@@ -119,7 +119,7 @@ fn describe(item: News, town: Town, notices: [Notice]) -> Row {
     else return row + [Run { text: "missed", style: stage.muted }]
   delay = minutes_taken(notice.posted - item.broke)
   row + [
-    Run { text: "posted {delay} min later".pad_end(22) },
+    Run { text: "posted within {delay} min".pad_end(23) },
     Run { text: counter.verdict_text(notice), style: counter.verdict_style(notice.verdict) },
   ]
 }
@@ -128,10 +128,10 @@ fn describe(item: News, town: Town, notices: [Notice]) -> Row {
 fn minutes_taken(age: Int) -> Int {
   // Someone who takes these minutes to the guide's scale gets the verdict that the notice got.
   claim every headline: Headline {
-    headline.promptness(result * minute) == headline.promptness(age)
+    news.reward(headline, result * minute) == headline.promptness(age).goodwill
   }
 
-  age / minute
+  max(age.ceil_div(minute), 1)
 }
 
 fn is_about(notice: Notice, item: News, town: Town) -> Bool {

@@ -36,8 +36,8 @@ test "the report sets each piece of news beside the notice that broke it" {
   expect lines[7..15] == [
     "✓ first true report   = true, but not news   ✗ wrong",
     "18:30  Raining             missed",
-    "19:00  Dry again           posted 9 min later    early +2",
-    "20:00  Raining             posted 3 min later    a scoop! +3",
+    "19:00  Dry again           posted within 9 min    early +2",
+    "20:00  Raining             posted within 3 min    a scoop! +3",
     "20:30  Dry again           missed",
     "",
     "False leads: the fountain show at 18:05",

@@ -588,7 +588,7 @@ test "posting a scoop again can lose the regular that it won" {
   expect lost.contains("18:26 Mrs. Ito no longer trusts your notices.")
 
   screen = player.skip_to(hours.closing)
-  expect screen.contains("18:13  Sale on             posted 2 min later    a scoop! +3")
+  expect screen.contains("18:13  Sale on             posted within 3 min    a scoop! +3")
 }
 
 test "a late first report is free, but a second isn't" {
@@ -934,9 +934,9 @@ test "Friday's last hour pays 1 more for news, and charges the same for mistakes
 
   text = player.read_report()
   for line in [
-    "19:11 Fire alarm posted 6 min later a scoop! +3",
-    "20:01 Dry again posted 3 min later a scoop! +4",
-    "20:24 Coach canceled posted 4 min later a scoop! +4",
+    "19:11 Fire alarm posted within 7 min a scoop! +3",
+    "20:01 Dry again posted within 4 min a scoop! +4",
+    "20:24 Coach canceled posted within 5 min a scoop! +4",
     "Wrong notices: 1, for -2 goodwill Not news: 1, for -1 goodwill",
   ] {
     expect text.contains(line)
@@ -979,7 +979,7 @@ test "a verdict that comes back at closing has its extra" {
     Player.on_friday_with([Event { what: :stoppage, from: at(20, 14), until: at(20, 48) }])
   player.press_at([("m", at(20, 58))])
   expect goodwill_on(player.skip_to(hours.closing - 1)) == 0
-  expect player.read_report().contains("20:48 Trains moving posted 10 min later early +3")
+  expect player.read_report().contains("20:48 Trains moving posted within 10 min early +3")
   expect goodwill_on(player.press("\r")) == 3
 }
 
