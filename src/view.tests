@@ -1136,3 +1136,36 @@ test "the report has room for a long delay beside its verdict" {
   expect player.read_report()
     .contains("18:45 Game ended early posted within 135 min true, but late")
 }
+
+test "the guide and Tuesday's page say that runners to the Buses don't rule out an alarm" {
+  page = each(Page.guide, :briefing)
+  var player = Player.on(page)
+  text = in_one_line(if page is :guide { player.press(right) } else { player.screen() })
+  expect not text.contains("only a meeting")
+  expect text.contains("to the Park always mean a fire alarm.")
+  expect text.contains(
+    "a meeting can overrun during an alarm, so runners to the Buses don't rule it out."
+  )
+}
+
+test "the guide tells the coach and the swan from their lookalikes" {
+  var player = Player.on(:guide)
+  text = in_one_line(player.press(right))
+  for sentence in [
+    "Suitcases from the Buses go to the Station if the coach is canceled.",
+    "If they go to the Store, it's only a delayed coach.",
+    "Runners from the Park go to the Store if there's a swan loose.",
+    "If they go to the Stadium, it's only the running club.",
+  ] {
+    expect text.contains(sentence)
+  }
+}
+
+test "an alarm is a scoop while a meeting's runners are on their way to the Buses" {
+  var player = Player.opening_on(:tuesday, 12)
+  player.press_at([("a", at(19, 24))])
+  runners = player.people_with(:running)
+    .filter(person => person.from is :offices and person.arrival > at(19, 16))
+  expect Set.of(runners.map(person => person.to)) == Set.of([Place.park, :buses])
+  expect player.wait(4).contains("Fire alarm 19:24 a scoop! +3")
+}
