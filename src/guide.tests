@@ -1,3 +1,9 @@
+import random
+import ./crowd { Crowd }
+import ./helpers { busy_town }
+import ./hours
+import ./places { Place }
+
 // What's drawn above the row for the keys, as one line.
 fn words_of(draw_page: fn(edit Frame)) -> Text {
   var frame = Frame.new((stage.columns, stage.rows - 1))
@@ -30,4 +36,32 @@ test "each explanation names the stairways that the people really take" {
   expect first.contains(rush.headline.title.lower_ascii().words().list()[0])
   expect second.contains("to the {rushes.destination(rush, false).title},")
   expect second.contains(rush.lookalike.title)
+}
+
+// Whether, on any of many evenings, somebody who looks like part of that rush sets off for that
+// stairway while its headline is true, or while it's false.
+fn does_anyone_go(rush: Rush, to: Place, is_true: Bool) -> Bool {
+  var rng = random.new(1)
+  for _ in 0..100 {
+    town = busy_town(edit rng)
+    if Crowd.new(town, edit rng).arrivals(0, hours.closing).any(person => {
+      (person.from, person.to) == (rush.from, to)
+        and person.clues.has(rush.clue)
+        and rush.headline.is_true(town, person.set_off) == is_true
+    }) {
+      return true
+    }
+  }
+
+  false
+}
+
+test "an explanation rules the news in or out only where the town does" {
+  rush = each(Rush.all)
+  expect not does_anyone_go(rush, rushes.destination(rush, true), false)
+
+  other_way = rushes.destination(rush, false)
+  can_be_both = does_anyone_go(rush, other_way, true)
+  expect explanation(rush).contains("only") == not can_be_both
+  expect explanation(rush).contains("to the {other_way.title} don't rule it out") == can_be_both
 }
