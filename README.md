@@ -51,6 +51,9 @@ leave the same marks in the tally, so you have to watch where they go.
 | Wednesday | "Coach canceled" | Suitcases from the Buses | The Station | A delayed coach: the Store |
 | Thursday | "Swan loose" | Runners from the Park | The Store | The running club: the Stadium |
 
+Runners to the Park always mean an alarm. But a meeting can overrun during one, so runners to the
+Buses don't rule it out.
+
 A correct notice earns 3 goodwill within 5 of the town's minutes, 2 within 10 and 1 within 20. Those
 minutes start when a clue could first have walked to you. After that it earns nothing, but is free.
 A wrong notice costs 2. A true one that isn't news costs 1, whether it has been so all evening or

@@ -39,7 +39,7 @@ const rush_advice = "Either one sends a rush of about nine people, and the tally
   + "30 minutes from the start of its rush."
 
 table explanation(rush: Rush) -> Str {
-  :alarm => "Runners from the Offices go to the Park if there's a fire alarm. If they go to the Buses, it's only a meeting that overran."
+  :alarm => "Runners from the Offices to the Park always mean a fire alarm. If they go to the Buses, it's a meeting that overran. But a meeting can overrun during an alarm, so runners to the Buses don't rule it out."
   :coach => "Suitcases from the Buses go to the Station if the coach is canceled. If they go to the Store, it's only a delayed coach."
   :swan  => "Runners from the Park go to the Store if there's a swan loose. If they go to the Stadium, it's only the running club."
 }
@@ -53,22 +53,25 @@ pub fn draw(edit frame: Frame, page: Int) {
 
 pub fn draw_new_headline(edit frame: Frame, rush: Rush) {
   stage.put_centered(edit frame, stage.columns / 2, 5, "A NEW HEADLINE TONIGHT", stage.warm)
-  put_rush(edit frame, 8, rush)
-  put_paragraph(edit frame, 12, rush_advice)
+  row = put_rush(edit frame, 8, rush)
+  put_paragraph(edit frame, row, rush_advice)
 }
 
 fn draw_rushes(edit frame: Frame) {
   put_paragraph(edit frame, 3, rush_introduction)
-  for index, rush in Rush.all { put_rush(edit frame, 6 + 4 * index, rush) }
-  put_paragraph(edit frame, 18, rush_advice)
+  var row = 6
+  for rush in Rush.all { row = put_rush(edit frame, row, rush) }
+  put_paragraph(edit frame, row, rush_advice)
 }
 
-fn put_rush(edit frame: Frame, row: Int, rush: Rush) {
+// Returns the row for whatever comes next, after a blank one.
+fn put_rush(edit frame: Frame, row: Int, rush: Rush) -> Int {
   frame.put(1, row, figures.mark(rush.clue), figures.style(rush.clue))
   frame.append(" “{rush.headline.title}”", stage.strong)
   frame.append(", posted with ", stage.plain)
   frame.append("{counter.key(rush.headline)}", stage.warm)
   put_paragraph(edit frame, row + 1, explanation(rush))
+  row + wrapped(explanation(rush)).size + 2
 }
 
 fn draw_basics(edit frame: Frame) {
@@ -83,7 +86,7 @@ fn draw_basics(edit frame: Frame) {
 }
 
 fn put_paragraph(edit frame: Frame, row: Int, text: Str) {
-  for index, line in tui.wrap([Run { text }], stage.columns - 2) {
-    frame.put_row(1, row + index, line)
-  }
+  for index, line in wrapped(text) { frame.put_row(1, row + index, line) }
 }
+
+fn wrapped(text: Str) -> List<List<Run>> { tui.wrap([Run { text }], stage.columns - 2) }

@@ -29,10 +29,9 @@ test "nor is the page about a new headline" {
 
 test "each explanation names the stairways that the people really take" {
   rush = each(Rush.all)
-  [first, second] = explanation(rush).split_text(". ").list() else panic("it has two sentences")
-  expect first.contains(
-    "from the {rush.from.title} go to the {rushes.destination(rush, true).title} "
-  )
+  [first, second, ..] = explanation(rush).split_text(". ").list() else panic("it's too short")
+  expect first.replace(" go to ", " to ")
+    .contains("from the {rush.from.title} to the {rushes.destination(rush, true).title} ")
   expect first.contains(rush.headline.title.lower_ascii().words().list()[0])
   expect second.contains("to the {rushes.destination(rush, false).title},")
   expect second.contains(rush.lookalike.title)
