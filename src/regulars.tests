@@ -5,7 +5,7 @@ import ./hours { Tick, at }
 import ./helpers { busy_town }
 import ./rushes
 import ./town { Event, Town }
-import ./week { Day, Week }
+import ./week { Day }
 
 // The proofs stop at a remark's topic. This is what a player would take its words to mean.
 table telltales(what: Happening) -> List<Text> {
@@ -213,15 +213,10 @@ fn expect_rushes_first(town: Town, people: [Passerby]) -> Int {
 
 test "on the two evenings that the reviews found, nobody puts off telling of a rush" {
   (seed, day) = each((0, Day.thursday), (7283, :friday))
-  var week = Week.new(seed)
-  loop {
-    while not week.evening.is_over() { week.evening.tick() }
-    if week.day == day { break }
-    week.open_tomorrow()
-  }
-
-  town = week.evening.revealed_town() else panic("it's closed")
-  expect expect_rushes_first(town, week.evening.passersby(0)) > 0
+  var evening = week.evening_of(seed, day, 0)
+  while not evening.is_over() { evening.tick() }
+  town = evening.revealed_town() else panic("it's closed")
+  expect expect_rushes_first(town, evening.passersby(0)) > 0
 }
 
 // A Friday's town, with any of the other happenings crowded around the starts of its rushes.
