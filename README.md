@@ -74,7 +74,8 @@ it would have just before then.
 - The screen is told of everyone who has come down the stairs, and of nobody who is still on the way.
 - A remark is heard only from someone who is a regular at that moment, and is in front of the kiosk.
   A regular who has something to say always says it as they pass, while the kiosk is open.
-- Any name that's shown over a passerby is the name of one of your regulars.
+- Only your regulars' names are drawn on the floor. The places that are chosen for them keep a space
+  between any two on a row, and cover no regular's face. Drawing them there is only tested.
 
 ### Notices
 - A notice is refused exactly if the kiosk has closed, its headline isn't on the board, or the same
@@ -91,6 +92,8 @@ it would have just before then.
 - On Friday from 20:00, such a notice earns 1 more, unless it would then earn more than the same news
   did just before 20:00, even if no clue had arrived by then. No other notice gets anything extra.
 - While a headline stays true, waiting to post it never earns more, even across 20:00.
+- The minutes that the report works out for a delay earn the same on the scale above as the exact
+  delay does. Printing them beside the right notice is only tested.
 - Each notice counts once toward your goodwill and regulars, and only when its verdict is back: four
   minutes after it's posted, or at closing if that's sooner.
 - A week starts with 0 goodwill, and each later evening with the total so far, or with 0 if that's
@@ -105,20 +108,25 @@ The proofs take these on trust, and tests check each of them:
 - That a remark's words mean what its topic is, and say nothing untrue besides. The tests know only
   a list of phrases, so a new wording needs a reader too.
 
-Apart from the regulars' names, nothing is proved about what's drawn, so showing the right people,
-remarks, verdicts and amounts is only tested. Nor is it proved that the program never crashes. The
-board checks at run time that nothing is posted after closing.
+Apart from the regulars' names and the report's minutes, nothing is proved about what's drawn, so
+showing the right people, remarks, verdicts and amounts is only tested. Nor is it proved that the
+program never crashes. The board checks at run time that nothing is posted after closing.
 
 ## What's only tested
 - That the floor and the tally show just the people and clues that are there, that only regulars
   have faces, and that a remark appears as its speaker is drawn at the kiosk, or soon after if
   others are talking, and stays for at least one of the town's minutes.
+- That each name on the floor is whole and by its owner, and that at least one is shown, unless all
+  the regulars who are there are just under the north wall.
 - That nothing on the screen gives away a verdict before it's back, or the town before closing.
 - That the amounts on the board, in the newest verdict and in the report add up to the change in
   goodwill, and that the top line says "late edition" just when it is.
 - That the tally would have been the same, mark for mark, had any rushes been the other.
 - When rushes come, how many people they send, how often they're news, and that they leave the rest
   of a seed's events as they were.
+- That a regular who was away when a rush started tells of it on their next trip, and that each
+  regular from its place reaches the kiosk with word of it while posting would still earn.
+- That the guide rules out a rush's news only where the town does.
 - That the town is consistent, that a train or a crowd that's due never goes missing before its
   cause, and that each regular does come down with something to say.
 - That each piece of news reaches the concourse in time to be posted. The crowd is random, so this
@@ -126,20 +134,25 @@ board checks at run time that nothing is posted after closing.
 - That watching beats guessing, with the players below on 20 to 100 weeks. A careful watcher wins all
   eight regulars in at least 19 weeks of 20, and a reader of the tally in under half. None who never
   looks averages a fifth of the watcher's goodwill. Better play of either kind isn't ruled out.
+  slow/rule_7.sh tries the watcher and the first review's reader of the tally on 2,000 weeks.
 - That each cell of the report's chart has the mark of the worst notice in it, so that a wrong one
   always shows as ✗, and that the longest report fits two pages of 80 by 24.
 - The seed, the keys, the rest of the report and the other screens.
 
 ## Watching and guessing
 These are the players in src/balance.tests, measured on seeds 0 to 1,999. The watcher knows where
-someone is going only from the stairways that it has seen them pass or take. The next two read the
-tally as it's drawn, and the clock. The rest never look. Nobody listens to the regulars.
+someone is going only from the stairways that it has seen them pass or take. The next five read the
+tally as it's drawn, the clock and their own score. The rest never look. Nobody listens to the
+regulars, which would count as looking.
 
 | Player | Average goodwill | Best week | Regulars |
 |-|-:|-:|-|
-| A careful watcher | 136 | 175 | All eight in 99.8% of weeks |
-| One who reads only the tally, and leaves rushes alone | 100 | 122 | All eight in 8% of weeks |
-| The same, but taking every rush for news | 100 | 154 | All eight in 25% of weeks |
+| A careful watcher | 136 | 175 | All eight in 98% of weeks |
+| One who reads only the tally, and leaves rushes alone | 100 | 122 | All eight in 2% of weeks |
+| The same, but taking every rush for news | 100 | 154 | All eight in 16% of weeks |
+| The first review's reader of the tally, who takes a rush for news only while on course for under 115 | 106 | 132 | All eight in 37% of weeks |
+| The same, but aiming at 110, or at 120 | 106, 106 | 135 | All eight in 25%, or 31% |
+| The same, but never gambling, or always | 107, 107 | 158 | All eight in 9%, or 29% |
 | "Dry again" and "Trains moving" at 19:05 and 20:35, and again 7 minutes after a wrong verdict | 8.7 | 29 | Usually one or two, and four at most |
 | The same, but again after 3 minutes, or at once | 8.8, 7.3 | 29 | Usually one or two, and four at most |
 | The one who waits 3 minutes, with the new headlines too at 15, 25 or 35 past each hour | -5, 4.7, -4 | 42 | Most often none, and five at most |
