@@ -46,6 +46,7 @@ fn play_a_week() {
 }
 
 test "--seed chooses the week" {
+  set_time_limit(120s)
   run_as_written()
   Env.arguments = ["--seed", "-9876543210"]
   play_a_week()
@@ -53,6 +54,7 @@ test "--seed chooses the week" {
 }
 
 test "with no --seed, the week is chosen at random" {
+  set_time_limit(120s)
   run_as_written()
   Random.below.answer_next(654321)
   play_a_week()
