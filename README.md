@@ -134,7 +134,7 @@ program never crashes. The board checks at run time that nothing is posted after
 - That watching beats guessing, with the players below on 20 to 100 weeks. A careful watcher wins all
   eight regulars in at least 19 weeks of 20, and a reader of the tally in under half. None who never
   looks averages a fifth of the watcher's goodwill. Better play of either kind isn't ruled out.
-  slow/rule_7.sh tries the watcher and the first review's reader of the tally on 2,000 weeks.
+  slow/rule_7.sh tries the watcher and the planner on 2,000 weeks.
 - That each cell of the report's chart has the mark of the worst notice in it, so that a wrong one
   always shows as ✗, and that the longest report fits two pages of 80 by 24.
 - The seed, the keys, the rest of the report and the other screens.
@@ -150,7 +150,7 @@ regulars, which would count as looking.
 | A careful watcher | 136 | 175 | All eight in 98% of weeks |
 | One who reads only the tally, and leaves rushes alone | 100 | 122 | All eight in 2% of weeks |
 | The same, but taking every rush for news | 100 | 154 | All eight in 16% of weeks |
-| The first review's reader of the tally, who takes a rush for news only while on course for under 115 | 106 | 132 | All eight in 37% of weeks |
+| The planner, who reads the tally more closely, and takes a rush for news only while on course for under 115 | 106 | 132 | All eight in 37% of weeks |
 | The same, but aiming at 110, or at 120 | 106, 106 | 135 | All eight in 25%, or 31% |
 | The same, but never gambling, or always | 107, 107 | 158 | All eight in 9%, or 29% |
 | "Dry again" and "Trains moving" at 19:05 and 20:35, and again 7 minutes after a wrong verdict | 8.7 | 29 | Usually one or two, and four at most |

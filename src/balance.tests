@@ -26,7 +26,7 @@ type Player =
   // Reads the tally too, and takes every rush for news.
   | tally_gambler
   // Reads the tally more closely, every half minute, and takes a rush for news only while on course
-  // for less than that much goodwill. This is the player of the first review in REVIEWS.md.
+  // for less than that much goodwill.
   | tally_planner(Int)
   // Posts each of these headlines at that interval in minutes, without looking.
   | guesser(List<Headline>, Int)
@@ -333,7 +333,7 @@ test "a reader of the tally does so in under half, whether or not they gamble on
   expect weeks_with_every_regular(each(Player.tally_reader, :tally_gambler), 30) < 15
 }
 
-test "so does the first review's reader of the tally, who gambles only while behind" {
+test "the planner, who gambles only while behind, wins every regular in under half of weeks" {
   set_time_limit(120s)
   expect weeks_with_every_regular(:tally_planner(each(110, 115)), 100, first_seed: 0) < 50
 }

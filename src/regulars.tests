@@ -211,7 +211,9 @@ fn expect_rushes_first(town: Town, people: [Passerby]) -> Int {
   count
 }
 
-test "on the two evenings that the reviews found, nobody puts off telling of a rush" {
+// Priya is away when an alarm starts on the first, and Mrs. Ito when a swan gets loose on the
+// other.
+test "on two real evenings, nobody puts off telling of a rush that they came back to" {
   (seed, day) = each((0, Day.thursday), (7283, :friday))
   var evening = week.evening_of(seed, day, 0)
   while not evening.is_over() { evening.tick() }
