@@ -7,7 +7,7 @@ import ./crowd { Clue, Crowd, Passerby }
 import ./evening { Evening }
 import ./figures
 import ./floor
-import ./helpers { busy_town }
+import ./helpers { busy_town, play_until, run_to_closing, run_until }
 import ./hours { Tick, at, minute }
 import ./news { Headline }
 import ./places { Place }
@@ -40,35 +40,33 @@ type Player =
   | rush_guesser(Int)
 
 fn goodwill_after_a_week(player: Player, seed: Int) -> Int {
+  period = if player is :tally_planner(_) { minute / 2 } else { minute }
   var week = Week.new(seed)
-  for _ in Day.all {
+  for day in Day.all {
     week.open_tomorrow()
     var beliefs = Set<Headline>()
-    while not week.evening.is_over() {
+    play_until(edit week.evening, hours.closing, period, (edit evening) => {
       match player {
-        :watcher => watch(edit week.evening, edit beliefs)
-        :tally_reader => read_tally(edit week.evening, edit beliefs)
-        :tally_gambler => gamble(edit week.evening, edit beliefs)
-        :tally_planner(aim) => plan(edit week.evening, week.day, aim)
-        :guesser(headlines, interval) => if week.evening.now % (interval * minute) == 0 {
-          for headline in headlines { week.evening.post(headline) }
+        :watcher => watch(edit evening, edit beliefs)
+        :tally_reader => read_tally(edit evening, edit beliefs)
+        :tally_gambler => gamble(edit evening, edit beliefs)
+        :tally_planner(aim) => plan(edit evening, day, aim)
+        :guesser(headlines, interval) => if evening.now % (interval * minute) == 0 {
+          for headline in headlines { evening.post(headline) }
         }
         :prober(rest) => {
-          probe(edit week.evening, :dry_again, :raining, rest)
-          probe(edit week.evening, :trains_moving, :trains_stopped, rest)
+          probe(edit evening, :dry_again, :raining, rest)
+          probe(edit evening, :trains_moving, :trains_stopped, rest)
         }
-        :timekeeper(rest) => keep_time(edit week.evening, rest)
+        :timekeeper(rest) => keep_time(edit evening, rest)
         :rush_guesser(minutes) => {
-          keep_time(edit week.evening, 3)
-          if week.evening.now % hours.hour == minutes * minute {
-            for rush in Rush.all { week.evening.post(rush.headline) }
+          keep_time(edit evening, 3)
+          if evening.now % hours.hour == minutes * minute {
+            for rush in Rush.all { evening.post(rush.headline) }
           }
         }
       }
-
-      wait = if player is :tally_planner(_) { minute / 2 } else { minute }
-      for _ in 0..wait { week.evening.tick() }
-    }
+    })
   }
 
   week.evening.goodwill()
@@ -441,10 +439,8 @@ test "so does all the news of a real week" {
   var week = Week.new(each(0, 1, 3685, 8066, 11957, 64066, 105484, 332132, 340734))
   for _ in Day.all {
     week.open_tomorrow()
-    while week.evening.now < hours.closing - 1 { week.evening.tick() }
+    run_until(edit week.evening, hours.closing - 1)
     people = week.evening.passersby(0)
-    week.evening.tick()
-    town = week.evening.revealed_town() else panic("it's closed")
-    expect_word_in_time(town, people)
+    expect_word_in_time(run_to_closing(edit week.evening), people)
   }
 }

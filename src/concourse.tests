@@ -1,7 +1,7 @@
 import random
 import ./crowd { Clue, Passerby }
 import ./hours { at }
-import ./helpers { busy_town }
+import ./helpers { busy_town, play_until, run_while }
 import ./town { Event, Happening, Town }
 import ./week { Day }
 
@@ -31,12 +31,11 @@ fn walkers(evening: Evening) -> List<(Passerby, Spot)> {
 // of them by posting the same headline over and over.
 fn watch(seed: Int, look: fn(Evening, Str)) {
   var rng = random.new(seed)
-  var evening = Evening.new(busy_town(edit rng), edit rng, 115)
-  while not evening.is_over() {
+  var busy = Evening.new(busy_town(edit rng), edit rng, 115)
+  play_until(edit busy, hours.closing, 1, (edit evening) => {
     evening.post(:sale_on)
     if evening.now % 29 == 0 { look(evening, picture(evening)) }
-    evening.tick()
-  }
+  })
 }
 
 const glyphs: List<(Clue, Text)> = [
@@ -194,7 +193,7 @@ test "three regulars who pass the kiosk four columns apart all have faces, and n
     Event { what: :sale, from: at(18, 5), until: at(18, 30) },
   ]
   var evening = Evening.new(Town { events }, edit rng, 63)
-  while evening.remarks().size < 2 and not evening.is_over() { evening.tick() }
+  run_while(edit evening, so_far => so_far.remarks().size < 2)
   faces = faces_of(evening)
   expect Set.of(faces.map(((customer, _)) => customer)) == Set.of([Regular.old_tom, :ito, :marisol])
   expect faces.map(((_, face)) => face.column).sorted() == [36, 40, 44]
@@ -202,10 +201,7 @@ test "three regulars who pass the kiosk four columns apart all have faces, and n
 }
 
 fn expect_readable_names_until(edit evening: Evening, end: Int) {
-  while evening.now < end {
-    expect_readable_names(evening)
-    evening.tick()
-  }
+  play_until(edit evening, end, 1, (edit so_far) => expect_readable_names(so_far))
 }
 
 test "nor is one at any moment of seed 0's week, with all eight regulars" {

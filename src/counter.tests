@@ -1,5 +1,5 @@
 import random
-import ./helpers { busy_town }
+import ./helpers { busy_town, play_until, run_until }
 import ./hours { at }
 import ./rushes
 import ./town { Event, Town }
@@ -19,8 +19,10 @@ fn cell_of(time: Tick, now: Tick) -> Int { 23 - (now / 5 - time / 5) }
 
 test "each cell of the tally shows just who came down that stairway at that time" (seed: Int) {
   var rng = random.new(seed)
-  var evening = Evening.new(busy_town(edit rng), edit rng)
-  while not evening.is_over() {
+  var busy = Evening.new(busy_town(edit rng), edit rng)
+
+  // 37 isn't a multiple of five, so the newest cell is seen at each stage of filling.
+  play_until(edit busy, hours.closing, 37, (edit evening) => {
     var frame = Frame.new((stage.columns, stage.rows))
     draw(edit frame, evening)
     screen = frame.text()
@@ -33,10 +35,7 @@ test "each cell of the tally shows just who came down that stairway at that time
         expect fitting_marks(came).has(mark)
       }
     }
-
-    // This isn't a multiple of five, so the newest cell is seen at each stage of filling.
-    for _ in 0..37 { evening.tick() }
-  }
+  })
 }
 
 // The same town, but with the news of those rushes swapped for their lookalikes, and the reverse.
@@ -54,14 +53,11 @@ fn with_others(town: Town, is_swapped: fn(Event) -> Bool) -> Town {
 fn expect_same_tally(town: Town, other: Town, seed: Int, period: Int) {
   var rng = random.new(seed), same_rng = random.new(seed)
   var evenings = [Evening.new(town, edit rng, 200), Evening.new(other, edit same_rng, 200)]
-  for time in hours.opening..=hours.closing {
-    if time % period == 0 {
-      var frames = evenings.map(_ => Frame.new((stage.columns, stage.rows)))
-      for index, evening in evenings { draw_tally(edit frames[index], evening) }
-      expect frames[0].runs() == frames[1].runs()
-    }
-
-    for edit evening in evenings { evening.tick() }
+  for time in hours.opening..=hours.closing by period {
+    for edit evening in evenings { run_until(edit evening, time) }
+    var frames = evenings.map(_ => Frame.new((stage.columns, stage.rows)))
+    for index, evening in evenings { draw_tally(edit frames[index], evening) }
+    expect frames[0].runs() == frames[1].runs()
   }
 }
 

@@ -1,3 +1,4 @@
+import ./helpers { run_until }
 import ./hours { at }
 import ./town { Event }
 
@@ -12,17 +13,16 @@ const busy_town = Town {
   ],
 }
 
+// The evening at closing, after those notices, which are in order of time.
 fn played(posts: [(Headline, Tick)]) -> Evening {
   var rng = random.new(1)
   var evening = Evening.new(busy_town, edit rng)
-  while not evening.is_over() {
-    for (headline, time) in posts {
-      if time == evening.now { evening.post(headline) }
-    }
-
-    evening.tick()
+  for (headline, time) in posts {
+    run_until(edit evening, time)
+    evening.post(headline)
   }
 
+  run_until(edit evening, hours.closing)
   evening
 }
 

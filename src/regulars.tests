@@ -2,7 +2,7 @@ import random
 import ./crowd { Crowd, Passerby }
 import ./floor
 import ./hours { Tick, at }
-import ./helpers { busy_town }
+import ./helpers { busy_town, run_to_closing }
 import ./rushes
 import ./town { Event, Town }
 import ./week { Day }
@@ -216,8 +216,7 @@ fn expect_rushes_first(town: Town, people: [Passerby]) -> Int {
 test "on two real evenings, nobody puts off telling of a rush that they came back to" {
   (seed, day) = each((0, Day.thursday), (7283, :friday))
   var evening = week.evening_of(seed, day, 0)
-  while not evening.is_over() { evening.tick() }
-  town = evening.revealed_town() else panic("it's closed")
+  town = run_to_closing(edit evening)
   expect expect_rushes_first(town, evening.passersby(0)) > 0
 }
 

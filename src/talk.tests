@@ -1,7 +1,7 @@
 import random
 import ./hours { at }
 import ./town { Event, Happening, Town }
-import ./helpers { busy_town }
+import ./helpers { busy_town, play_until, run_until }
 
 test "every remark fits on a row" {
   about = each(Happening.all.filter(what => regulars.is_worth_a_remark(what)))
@@ -18,12 +18,11 @@ test "the talk names whoever was won or lost, as the verdict comes back" {
   var rng = random.new(1)
   town = Town { events: [Event { what: :sale, from: at(18, 1), until: at(18, 30) }] }
   var evening = Evening.new(town, edit rng, 12)
-  while evening.now < at(18, 20) {
-    if evening.now == at(18, 2) { evening.post(:sale_on) }
-    if evening.now == at(18, 10) { evening.post(:raining) }
-    evening.tick()
-  }
-
+  run_until(edit evening, at(18, 2))
+  evening.post(:sale_on)
+  run_until(edit evening, at(18, 10))
+  evening.post(:raining)
+  run_until(edit evening, at(18, 20))
   expect comings_and_goings(evening).map(line => "{hours.text(line.at)} {line.text}") == [
     "18:06 Dot, who comes from the Stadium, is now a regular.",
     "18:14 Dot no longer trusts your notices.",
@@ -40,10 +39,7 @@ test "three remarks that are made at once are all shown" {
   var rng = random.new(338)
   town = Town { events: [Event { what: :rain, from: at(18, 0), until: at(18, 20) }] }
   var evening = Evening.new(town, edit rng, 115), screens = List<Text>()
-  while evening.now < at(18, 20) {
-    screens.push(picture(evening))
-    evening.tick()
-  }
+  play_until(edit evening, at(18, 20), 1, (edit so_far) => screens.push(picture(so_far)))
 
   said = evening.remarks()
   expect said.any(heard => said.count(other => other.at == heard.at) == 3)
@@ -56,12 +52,11 @@ test "every line of talk is on the screen for a minute or more, soon after it's 
   var rng = random.new(seed)
   var evening = Evening.new(busy_town(edit rng), edit rng, 115)
   var screens = List<(Tick, Text)>()
-  while evening.now < at(19, 0) {
+  play_until(edit evening, at(19, 0), 1, (edit so_far) => {
     // These win and lose the last regular now and then, which also takes a row.
-    if evening.now % (15 * hours.minute) == 0 { evening.post(:raining) }
-    screens.push((evening.now, picture(evening)))
-    evening.tick()
-  }
+    if so_far.now % (15 * hours.minute) == 0 { so_far.post(:raining) }
+    screens.push((so_far.now, picture(so_far)))
+  })
 
   for line in remarks(evening) + comings_and_goings(evening) {
     if line.at > at(18, 55) { continue }

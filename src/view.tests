@@ -3,6 +3,7 @@ import random
 import ./crowd { Clue, Passerby }
 import ./evening { Evening }
 import ./floor
+import ./helpers { play_until, run_until, run_while }
 import ./hours { Tick, at }
 import ./news { Verdict }
 import ./places { Place }
@@ -217,8 +218,7 @@ test "a remark appears just as its speaker is in front of the kiosk" {
 
 test "the town is revealed at closing, and not before" {
   var player = Player.during([shower])
-  while player.app.week.evening.now < at(20, 59) { player.app.week.evening.tick() }
-  expect not player.screen().contains("18:05")
+  expect not player.skip_to(at(20, 59)).contains("18:05")
   expect player.wait(1).contains("18:05  Raining             missed")
 }
 
@@ -405,7 +405,7 @@ fn Player.on(page: Page) -> Player {
 }
 
 fn Player.skip_to(edit self, time: Tick) -> Text {
-  while @app.week.evening.now < time { @app.week.evening.tick() }
+  run_until(edit @app.week.evening, time)
   @screen()
 }
 
@@ -444,17 +444,14 @@ test "a week that's played by its keys earns what the same notices do" (seed: In
   for _ in 0..5 {
     _ = player.press("\r\r")
     direct.open_tomorrow()
-    while not direct.evening.is_over() {
+    play_until(edit direct.evening, hours.closing, 80 * hours.minute, (edit evening) => {
+      _ = player.skip_to(evening.now)
       _ = player.press("dm")
-      direct.evening.post(:dry_again)
-      direct.evening.post(:trains_moving)
-      for _ in 0..80 * hours.minute {
-        player.app.week.evening.tick()
-        direct.evening.tick()
-      }
-    }
+      evening.post(:dry_again)
+      evening.post(:trains_moving)
+    })
 
-    expect player.screen().contains("Goodwill {direct.evening.goodwill()} ")
+    expect player.skip_to(hours.closing).contains("Goodwill {direct.evening.goodwill()} ")
     expect player.app.week == direct
   }
 }
@@ -1039,7 +1036,7 @@ fn Player.after_clouds(customer: Regular, time: Tick, events: [Event], skipped: 
     var rng = random.new(seed)
     evening = Evening.new(town, edit rng, 115)
     var later = copy evening
-    while later.now < time + 10 * hours.minute { later.tick() }
+    run_until(edit later, time + 10 * hours.minute)
     is_wanted = later.passersby(0).any(person => {
       person.remark?.by == customer
         and person.remark?.about == Happening.clouds
@@ -1060,11 +1057,9 @@ fn Player.after_clouds(customer: Regular, time: Tick, events: [Event], skipped: 
 
 // Waits until that customer has made their second remark.
 fn Player.hear_again(edit self, customer: Regular) -> Text {
-  edit evening = @app.week.evening
-  while evening.remarks().count(heard => heard.remark.by == customer) < 2 {
-    expect not evening.is_over()
-    evening.tick()
-  }
+  run_while(edit @app.week.evening, evening => {
+    evening.remarks().count(heard => heard.remark.by == customer) < 2
+  })
 
   @screen()
 }

@@ -1,11 +1,7 @@
 import ./crowd { Passerby }
+import ./helpers { play_until, run_to_closing, run_until }
 import ./hours
 import ./town { Town }
-
-fn Week.wait_for_closing(edit self) -> Town {
-  while not @evening.is_over() { @evening.tick() }
-  @evening.revealed_town() else panic("it's closed")
-}
 
 // That evening of a seed's week, for a kiosk that opens it with that much goodwill.
 pub fn evening_of(seed: Int, day: Day, goodwill: Int) -> Evening { open(seed, day, goodwill) }
@@ -17,7 +13,7 @@ test "a week is five different evenings, which can't be skipped" (seed: Int) {
     expect week.day == day and week.evening.now == hours.opening
     week.open_tomorrow()
     expect week.day == day
-    town = week.wait_for_closing()
+    town = run_to_closing(edit week.evening)
     expect not towns.has(town)
     towns.push(town)
   }
@@ -29,7 +25,7 @@ test "a week is five different evenings, which can't be skipped" (seed: Int) {
 test "goodwill carries over to the next evening, but ill will doesn't" {
   (at_closing, next_day) = each((9, 9), (-4, 0))
   var week = Week { seed: 1, day: :monday, evening: open(1, :monday, at_closing) }
-  _ = week.wait_for_closing()
+  run_until(edit week.evening, hours.closing)
   week.open_tomorrow()
   expect week.evening.goodwill() == next_day
 }
@@ -38,7 +34,7 @@ test "what the player posts doesn't change the town" {
   var idle = Week.new(5), busy = Week.new(5)
   busy.evening.post(:sale_on)
   for _ in 0..2 {
-    expect idle.wait_for_closing() == busy.wait_for_closing()
+    expect run_to_closing(edit idle.evening) == run_to_closing(edit busy.evening)
     idle.open_tomorrow()
     busy.open_tomorrow()
   }
@@ -48,7 +44,7 @@ test "there are more false leads each evening, from two to seven" (seed: Int) {
   var week = Week.new(seed), counts = List<Int>()
   for _ in Day.all {
     week.open_tomorrow()
-    events = week.wait_for_closing().events
+    events = run_to_closing(edit week.evening).events
 
     // Each shower has clouds of its own, which aren't a false lead.
     showers = events.count(event => event.what is :rain)
@@ -63,7 +59,7 @@ test "a seed gives the same five evenings again, and the next seed gives five ot
   for _ in Day.all {
     for edit week in weeks { week.open_tomorrow() }
     expect weeks[0].evening == weeks[1].evening and weeks[0].evening != weeks[2].evening
-    for edit week in weeks { _ = week.wait_for_closing() }
+    for edit week in weeks { run_until(edit week.evening, hours.closing) }
   }
 }
 
@@ -71,7 +67,7 @@ test "Tuesday, Wednesday and Thursday each bring a headline, and three rushes fo
   var week = Week.new(seed)
   for count in [0, 1, 2, 3, 3] {
     week.open_tomorrow()
-    events = week.wait_for_closing().events
+    events = run_to_closing(edit week.evening).events
     expect week.evening.headlines == Headline.all[..6 + count]
     for index, rush in [Rush.alarm, :coach, :swan] {
       came = events.count(event => rushes.caused_by(event.what) == rush)
@@ -94,8 +90,8 @@ test "rushes come on top of the evening that a seed would have without them" (se
   town = schedule.plan(edit rng, day.red_herrings)
   var without = Week { seed, day, evening: Evening.new(town, edit rng) }
   var week = Week { seed, day, evening: open(seed, day, 0) }
-  _ = without.wait_for_closing()
-  events = week.wait_for_closing().events
+  run_until(edit without.evening, hours.closing)
+  events = run_to_closing(edit week.evening).events
   expect events.filter(event => rushes.caused_by(event.what) is none) == town.events
   expect ordinary_people(week.evening) == ordinary_people(without.evening)
   if day is :monday {
@@ -106,10 +102,9 @@ test "rushes come on top of the evening that a seed would have without them" (se
 test "only Friday pays extra" (seed: Int) {
   day = each(Day.all)
   var evening = open(seed, day, 0)
-  while not evening.is_over() {
-    for headline in Headline.all { evening.post(headline) }
-    evening.tick()
-  }
+  play_until(edit evening, hours.closing, 1, (edit so_far) => {
+    for headline in Headline.all { so_far.post(headline) }
+  })
 
   for notice in evening.notices() {
     if day is not :friday or notice.posted < hours.at(20, 0) {
