@@ -1,20 +1,20 @@
 // Plays whole weeks with simple players, to see that watching is what wins.
 import random
-import extra/tui { Frame }
 import ./board { Board }
 import ./counter
 import ./crowd { Clue, Crowd, Passerby }
 import ./evening { Evening }
 import ./figures
 import ./floor
-import ./helpers { busy_town, play_until, run_to_closing, run_until }
+import ./helpers {
+  busy_town, goodwill_for_everyone, picture, play_until, run_to_closing, run_until,
+}
 import ./hours { Tick, at, minute }
 import ./news { Headline }
 import ./places { Place }
 import ./regulars
 import ./rushes { Rush }
 import ./schedule
-import ./stage
 import ./town { Town }
 import ./week { Day, Week }
 
@@ -123,9 +123,7 @@ fn post_once_an_hour(edit evening: Evening, headline: Headline) {
 type Tally { strips: List<List<Char>> }
 
 fn Tally.new(evening: Evening) -> Tally {
-  var frame = Frame.new((stage.columns, stage.rows))
-  counter.draw(edit frame, evening)
-  screen = frame.text()
+  screen = picture(counter.draw, evening)
   Tally { strips: screen.lines()[14..20].map(row => copy row.char_list()[9..33]) }
 }
 
@@ -340,7 +338,7 @@ test "the planner, who gambles only while behind, wins every regular in under ha
 // always.
 test "and that reader does no better by gambling more or less" {
   set_time_limit(120s)
-  aim = regulars.Regular.noor.goodwill + each(-1000, 0, 5, 1000)
+  aim = goodwill_for_everyone + each(-1000, 0, 5, 1000)
   expect weeks_with_every_regular(:tally_planner(aim), 100) < 50
 }
 

@@ -1,15 +1,9 @@
 import random
 import ./crowd { Clue, Passerby }
 import ./hours { at }
-import ./helpers { busy_town, play_until, run_while }
+import ./helpers { busy_town, goodwill_for_everyone, picture, play_until, run_while }
 import ./town { Event, Happening, Town }
 import ./week { Day }
-
-fn picture(evening: Evening) -> Text {
-  var frame = Frame.new((stage.columns, stage.rows))
-  draw(edit frame, evening)
-  frame.text()
-}
 
 fn spots_of(glyph: Str, screen: Str) -> List<Spot> {
   var spots = List<Spot>()
@@ -31,10 +25,10 @@ fn walkers(evening: Evening) -> List<(Passerby, Spot)> {
 // of them by posting the same headline over and over.
 fn watch(seed: Int, look: fn(Evening, Str)) {
   var rng = random.new(seed)
-  var busy = Evening.new(busy_town(edit rng), edit rng, 115)
+  var busy = Evening.new(busy_town(edit rng), edit rng, goodwill_for_everyone)
   play_until(edit busy, hours.closing, 1, (edit evening) => {
     evening.post(:sale_on)
-    if evening.now % 29 == 0 { look(evening, picture(evening)) }
+    if evening.now % 29 == 0 { look(evening, picture(draw, evening)) }
   })
 }
 
@@ -132,7 +126,7 @@ test "only a regular has a name and a face" {
 test "people come out of the stairway that has the sign for their place" {
   var rng = random.new(1)
   evening = Evening.new(Town {}, edit rng)
-  screen = picture(evening)
+  screen = picture(draw, evening)
   from = each(Place.all)
   first = floor.spot(Passerby { from, to: from, set_off: 0, arrival: 0, clues: [] }, 0)
     else panic("they've arrived")
@@ -160,7 +154,7 @@ fn is_letter(cell: Char) -> Bool { cell is 'a'..='z' | 'A'..='Z' }
 
 // Reads the floor as a player would, who can't tell a passerby's head from the letter o.
 fn expect_readable_names(evening: Evening) {
-  screen = picture(evening)
+  screen = picture(draw, evening)
   faces = faces_of(evening)
   expect Set.of(spots_of("☺", screen)) == Set.of(faces.map(((_, face)) => face))
 
@@ -206,7 +200,7 @@ fn expect_readable_names_until(edit evening: Evening, end: Int) {
 
 test "nor is one at any moment of seed 0's week, with all eight regulars" {
   set_time_limit(120s)
-  var evening = week.evening_of(0, each(Day.all), 115)
+  var evening = week.open_evening(0, each(Day.all), goodwill_for_everyone)
   expect_readable_names_until(edit evening, hours.closing)
 }
 
@@ -221,7 +215,7 @@ test "however the regulars bunch up, each name is whole and by its owner, and hi
     what => Event { what, from: at(18, rng.below(4)), until: at(18, 30) }
   )
   town = Town { events: events.sorted_by(event => event.from) }
-  var evening = Evening.new(town, edit rng, 115)
+  var evening = Evening.new(town, edit rng, goodwill_for_everyone)
   expect_readable_names_until(edit evening, at(18, 30))
 }
 
@@ -229,6 +223,6 @@ test "however the regulars bunch up, each name is whole and by its owner, and hi
 test "the same goes for two who come down one stairway together" {
   var rng = random.new(each(0..40))
   town = Town { events: [Event { what: :stoppage, from: at(18, 0), until: at(18, 30) }] }
-  var evening = Evening.new(town, edit rng, 115)
+  var evening = Evening.new(town, edit rng, goodwill_for_everyone)
   expect_readable_names_until(edit evening, at(18, 6))
 }

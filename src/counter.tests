@@ -1,5 +1,5 @@
 import random
-import ./helpers { busy_town, play_until, run_until }
+import ./helpers { busy_town, goodwill_for_everyone, picture, play_until, run_until }
 import ./hours { at }
 import ./rushes
 import ./town { Event, Town }
@@ -23,9 +23,7 @@ test "each cell of the tally shows just who came down that stairway at that time
 
   // 37 isn't a multiple of five, so the newest cell is seen at each stage of filling.
   play_until(edit busy, hours.closing, 37, (edit evening) => {
-    var frame = Frame.new((stage.columns, stage.rows))
-    draw(edit frame, evening)
-    screen = frame.text()
+    screen = picture(draw, evening)
     recent = evening.passersby(evening.now - 15 * hours.minute)
     for name in ["Station", "Store", "Offices", "Stadium", "Park", "Buses"] {
       row = screen.lines().first_where(line => line.starts_with(" {name} ")) else panic("no row")
@@ -51,8 +49,11 @@ fn with_others(town: Town, is_swapped: fn(Event) -> Bool) -> Town {
 
 // The tally covers ten minutes, so a look every `period` ticks can see every mark. It has colors.
 fn expect_same_tally(town: Town, other: Town, seed: Int, period: Int) {
-  var rng = random.new(seed), same_rng = random.new(seed)
-  var evenings = [Evening.new(town, edit rng, 200), Evening.new(other, edit same_rng, 200)]
+  var evenings = [town, other].map(upstairs => {
+    var rng = random.new(seed)
+    Evening.new(upstairs, edit rng, goodwill_for_everyone)
+  })
+
   for time in hours.opening..=hours.closing by period {
     for edit evening in evenings { run_until(edit evening, time) }
     var frames = evenings.map(_ => Frame.new((stage.columns, stage.rows)))

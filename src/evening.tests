@@ -3,7 +3,7 @@ import ./hours { at }
 import ./town { Event }
 
 // A sale to win a first regular with, and then plenty for her to see in the park.
-const busy_town = Town {
+const sale_then_park = Town {
   events: [
     Event { what: :fountain_show, from: at(18, 0), until: at(18, 12) },
     Event { what: :sale, from: at(18, 30), until: at(18, 50) },
@@ -16,7 +16,7 @@ const busy_town = Town {
 // The evening at closing, after those notices, which are in order of time.
 fn played(posts: [(Headline, Tick)]) -> Evening {
   var rng = random.new(1)
-  var evening = Evening.new(busy_town, edit rng)
+  var evening = Evening.new(sale_then_park, edit rng)
   for (headline, time) in posts {
     run_until(edit evening, time)
     evening.post(headline)

@@ -1,6 +1,6 @@
 import random
 import ./crowd { Crowd }
-import ./helpers { busy_town }
+import ./helpers { busy_town, in_one_line }
 import ./hours
 import ./places { Place }
 
@@ -8,7 +8,7 @@ import ./places { Place }
 fn words_of(draw_page: fn(edit Frame)) -> Text {
   var frame = Frame.new((stage.columns, stage.rows - 1))
   draw_page(edit frame)
-  frame.text().words().list().join(" ")
+  in_one_line(frame.text())
 }
 
 test "none of the guide is cut off or written over" {

@@ -1,15 +1,42 @@
 // What the tests of several modules share.
 import random { Rng }
+import extra/tui { Frame }
+import ./crowd { Passerby }
 import ./evening { Evening }
-import ./hours { Tick }
+import ./hours { Tick, at, minute }
+import ./regulars { Regular }
 import ./rushes { Rush }
 import ./schedule
-import ./town { Town }
+import ./stage
+import ./town { Event, Happening, Town }
+
+// Just enough to win all eight, so that one wrong notice loses the last.
+pub const goodwill_for_everyone = Regular.noor.goodwill
+
+pub fn half_hour_of(what: Happening, from: Tick) -> Event {
+  Event { what, from, until: from + 30 * minute }
+}
 
 // A town with as much going on as on a Friday.
 pub fn busy_town(edit rng: Rng) -> Town {
   town = schedule.plan(edit rng, 7)
   schedule.with_rushes(town, Rush.all, edit rng)
+}
+
+// The longest report that an evening without rushes can have: nine pieces of news, and seven of the
+// false lead with the longest title.
+pub fn fullest_without_rushes() -> List<Event> {
+  var events: List<Event> = [Event { what: :called_off, from: at(19, 0), until: at(19, 22) }]
+  for hour in [18, 20] {
+    for what in [Happening.rain, :stoppage] { events.push(half_hour_of(what, at(hour, 10))) }
+  }
+
+  for index in 0..7 {
+    from = at(19, 30 + 4 * index)
+    events.push(Event { what: :long_meeting, from, until: from + 4 * minute })
+  }
+
+  events
 }
 
 // Runs the clock on to that time.
@@ -40,3 +67,17 @@ pub fn play_until(edit evening: Evening, end: Tick, period: Int, turn: fn(edit E
     run_until(edit evening, min(evening.now + period, end))
   }
 }
+
+pub fn trips_of(customer: Regular, people: [Passerby]) -> List<Passerby> {
+  people.filter(person => person.remark?.by == customer)
+}
+
+// The text that one part of the kiosk's screen draws on an empty stage.
+pub fn picture(draw: fn(edit Frame, Evening), evening: Evening) -> Text {
+  var frame = Frame.new((stage.columns, stage.rows))
+  draw(edit frame, evening)
+  frame.text()
+}
+
+// Its words with one space between each two, however they were laid out.
+pub fn in_one_line(screen: Str) -> Text { screen.words().list().join(" ") }

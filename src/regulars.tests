@@ -2,7 +2,7 @@ import random
 import ./crowd { Crowd, Passerby }
 import ./floor
 import ./hours { Tick, at }
-import ./helpers { busy_town, run_to_closing }
+import ./helpers { busy_town, run_to_closing, trips_of }
 import ./rushes
 import ./town { Event, Town }
 import ./week { Day }
@@ -178,10 +178,6 @@ test "each regular tells of each rush at their haunt, whether it's news or not" 
   }
 }
 
-fn trips_of(customer: Regular, people: [Passerby]) -> List<Passerby> {
-  people.filter(person => person.remark?.by == customer)
-}
-
 // From setting off until eight minutes after reaching the concourse.
 fn is_away(trip: Passerby, time: Tick) -> Bool {
   trip.set_off <= time < trip.arrival + 8 * hours.minute
@@ -215,7 +211,7 @@ fn expect_rushes_first(town: Town, people: [Passerby]) -> Int {
 // other.
 test "on two real evenings, nobody puts off telling of a rush that they came back to" {
   (seed, day) = each((0, Day.thursday), (7283, :friday))
-  var evening = week.evening_of(seed, day, 0)
+  var evening = week.open_evening(seed, day, 0)
   town = run_to_closing(edit evening)
   expect expect_rushes_first(town, evening.passersby(0)) > 0
 }

@@ -1,6 +1,6 @@
 import random
 import ./board { Board }
-import ./helpers { busy_town }
+import ./helpers { busy_town, fullest_without_rushes }
 import ./hours { at }
 import ./town { Event, Happening }
 
@@ -139,24 +139,8 @@ test "the report's last line counts every notice that cost something" (seed: Int
   })
 }
 
-// Without rushes, nine pieces of news are the most that an evening has, and seven false leads.
 test "the longest report without rushes fits one page, with every key held all evening" {
-  var events: List<Event> = [Event { what: :called_off, from: at(19, 0), until: at(19, 22) }]
-  for hour in [18, 20] {
-    for what in [Happening.rain, :stoppage] {
-      events.push(Event { what, from: at(hour, 10), until: at(hour, 40) })
-    }
-  }
-
-  for index in 0..7 {
-    events.push(Event {
-      what: :long_meeting,
-      from: at(19, 5 * index),
-      until: at(19, 5 * index + 4),
-    })
-  }
-
-  var board = Board.new(Town { events })
+  var board = Board.new(Town { events: fullest_without_rushes() })
   for time in hours.opening..hours.closing {
     for headline in mondays_headlines { board.post(headline, time) }
   }

@@ -1,7 +1,7 @@
 import random
 import ./hours { at }
 import ./town { Event, Happening, Town }
-import ./helpers { busy_town, play_until, run_until }
+import ./helpers { busy_town, goodwill_for_everyone, picture, play_until, run_until }
 
 test "every remark fits on a row" {
   about = each(Happening.all.filter(what => regulars.is_worth_a_remark(what)))
@@ -29,17 +29,11 @@ test "the talk names whoever was won or lost, as the verdict comes back" {
   ]
 }
 
-fn picture(evening: Evening) -> Text {
-  var frame = Frame.new((stage.columns, stage.rows))
-  draw(edit frame, evening)
-  frame.text()
-}
-
 test "three remarks that are made at once are all shown" {
   var rng = random.new(338)
   town = Town { events: [Event { what: :rain, from: at(18, 0), until: at(18, 20) }] }
-  var evening = Evening.new(town, edit rng, 115), screens = List<Text>()
-  play_until(edit evening, at(18, 20), 1, (edit so_far) => screens.push(picture(so_far)))
+  var evening = Evening.new(town, edit rng, goodwill_for_everyone), screens = List<Text>()
+  play_until(edit evening, at(18, 20), 1, (edit so_far) => screens.push(picture(draw, so_far)))
 
   said = evening.remarks()
   expect said.any(heard => said.count(other => other.at == heard.at) == 3)
@@ -50,12 +44,12 @@ test "three remarks that are made at once are all shown" {
 
 test "every line of talk is on the screen for a minute or more, soon after it's said" (seed: Int) {
   var rng = random.new(seed)
-  var evening = Evening.new(busy_town(edit rng), edit rng, 115)
+  var evening = Evening.new(busy_town(edit rng), edit rng, goodwill_for_everyone)
   var screens = List<(Tick, Text)>()
   play_until(edit evening, at(19, 0), 1, (edit so_far) => {
     // These win and lose the last regular now and then, which also takes a row.
     if so_far.now % (15 * hours.minute) == 0 { so_far.post(:raining) }
-    screens.push((so_far.now, picture(so_far)))
+    screens.push((so_far.now, picture(draw, so_far)))
   })
 
   for line in remarks(evening) + comings_and_goings(evening) {

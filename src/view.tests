@@ -3,7 +3,10 @@ import random
 import ./crowd { Clue, Passerby }
 import ./evening { Evening }
 import ./floor
-import ./helpers { play_until, run_until, run_while }
+import ./helpers {
+  fullest_without_rushes, goodwill_for_everyone, half_hour_of, in_one_line, play_until, run_until,
+  run_while, trips_of,
+}
 import ./hours { Tick, at }
 import ./news { Verdict }
 import ./places { Place }
@@ -509,7 +512,7 @@ test "an evening's new headline has a page, where the town waits and only Enter 
 
 test "the guide gives both costs" {
   var player = Player.on(:guide)
-  page = player.screen().words().list().join(" ")
+  page = in_one_line(player.screen())
   expect page.contains("A wrong one costs 2. A true one costs 1 if")
 }
 
@@ -682,8 +685,6 @@ test "on Monday the new keys do nothing, and Tuesday waits on the page about the
   expect player.wait(2).contains("Tuesday 18:02")
 }
 
-fn in_one_line(screen: Str) -> Text { screen.words().list().join(" ") }
-
 fn count_leads(text: Str) -> Int { [18, 19, 20].sum(hour => text.count(" at {hour}:")) }
 
 test "Tuesday has all that it had before there were rushes, and three of those" {
@@ -717,10 +718,6 @@ test "Tuesday has all that it had before there were rushes, and three of those" 
   expect text.count("missed") + count_leads(text) == 10 + 3
 }
 
-fn rush(what: Happening, from: Tick) -> Event {
-  Event { what, from, until: from + 30 * hours.minute }
-}
-
 fn Player.people_with(self, clue: Clue) -> List<Passerby> {
   @app.week.evening.passersby(0).filter(person => person.clues.has(clue))
 }
@@ -736,7 +733,7 @@ fn all_leave_by(people: [Passerby], place: Place) -> Bool {
 }
 
 test "an alarm's runners come down after their walk, and leave by the Park stairs" {
-  var player = Player.during([rush(:fire_alarm, at(19, 10))])
+  var player = Player.during([half_hour_of(:fire_alarm, at(19, 10))])
   _ = player.skip_to(at(19, 14) - 1)
   expect player.people_with(:running).is_empty()
   player.skip_to_closing()
@@ -754,14 +751,14 @@ test "an alarm is judged as it was at posting, with the walk from the Offices" {
     (41, "wrong -2"),
   )
 
-  var player = Player.during([rush(:fire_alarm, at(19, 10))])
+  var player = Player.during([half_hour_of(:fire_alarm, at(19, 10))])
   _ = player.skip_to(at(19, minutes))
   _ = player.press("a")
   expect player.wait(4).contains("Fire alarm {hours.text(at(19, minutes))} {verdict}")
 }
 
 test "a meeting's runners leave by the Buses stairs, and it's no fire alarm" {
-  var player = Player.during([rush(:late_meeting, at(19, 10))])
+  var player = Player.during([half_hour_of(:late_meeting, at(19, 10))])
   _ = player.skip_to(at(19, 18))
   _ = player.press("a")
   expect player.wait(4).contains("Fire alarm 19:18 wrong -2")
@@ -772,7 +769,8 @@ test "a meeting's runners leave by the Buses stairs, and it's no fire alarm" {
 }
 
 test "each canceled coach is new news, and pays once" {
-  var player = Player.during([at(18, 20), at(19, 5)].map(time => rush(:coach_canceled, time)))
+  var player =
+    Player.during([at(18, 20), at(19, 5)].map(time => half_hour_of(:coach_canceled, time)))
   posts = [(at(18, 27), "a scoop! +3"), (at(18, 35), "posted before -1"), (at(19, 14), "early +2")]
   for (time, verdict) in posts {
     _ = player.skip_to(time)
@@ -787,7 +785,7 @@ test "each canceled coach is new news, and pays once" {
 
 test "Wendell says that a coach is only delayed, if he's a regular" {
   goodwill = each(34, 35)
-  var player = Player.during([rush(:coach_delayed, at(20, 10))], goodwill)
+  var player = Player.during([half_hour_of(:coach_delayed, at(20, 10))], goodwill)
   expect not player.skip_to(at(20, 14)).contains("Wendell")
   _ = player.skip_to(at(20, 16))
   _ = player.press("c")
@@ -798,23 +796,13 @@ test "Wendell says that a coach is only delayed, if he's a regular" {
   expect all_leave_by(player.people_with(:suitcase), :store)
 }
 
-// Nine pieces of the old news, seven of the longest old false lead, and nine rushes. Those whose
-// bit is set in `news` are news.
+// The longest report of all, which has nine rushes too. Those whose bit is set in `news` are news.
 fn fullest_friday(news: Int) -> List<Event> {
-  var events: List<Event> = [Event { what: :called_off, from: at(19, 0), until: at(19, 22) }]
-  for hour in [18, 20] {
-    for what in [Happening.rain, :stoppage] { events.push(rush(what, at(hour, 10))) }
-  }
-
-  for index in 0..7 {
-    from = at(19, 30 + 4 * index)
-    events.push(Event { what: :long_meeting, from, until: from + 4 * hours.minute })
-  }
-
+  var events = fullest_without_rushes()
   for index in 0..9 {
     kind = Rush.all[index % 3]
     what = if (news >> index) & 1 == 1 { kind.news } else { kind.lookalike }
-    events.push(rush(what, at(18 + index / 3, 5 + index)))
+    events.push(half_hour_of(what, at(18 + index / 3, 5 + index)))
   }
 
   events.sorted_by(event => event.from)
@@ -981,7 +969,7 @@ test "a verdict that comes back at closing has its extra" {
 }
 
 test "holding a scoop back until 20:00 gains nothing" {
-  var player = Player.on_friday_with([rush(:rain, at(19, 56))])
+  var player = Player.on_friday_with([half_hour_of(:rain, at(19, 56))])
   player.press_at([("r", each(at(19, 59), at(20, 0)))])
   screen = player.wait(4)
   expect screen.contains("a scoop! +3") and goodwill_on(screen) == 3
@@ -1009,7 +997,7 @@ test "it never says so on another evening" {
 }
 
 test "the top line has room for the late edition, as its extra wins the last regular" {
-  var player = Player.on_friday_with([rush(:swan_loose, at(20, 10))], 111)
+  var player = Player.on_friday_with([half_hour_of(:swan_loose, at(20, 10))], 111)
   player.press_at([("w" + each("", " ", "f"), at(20, 15))])
   for time in at(20, 15)..at(20, 19) {
     top = copy player.skip_to(time).lines()[0]
@@ -1022,11 +1010,6 @@ test "the top line has room for the late edition, as its extra wins the last reg
   expect screen.contains("Goodwill 115   Regulars 8/8")
 }
 
-// The trips that a regular has made so far, in order.
-fn Player.trips_of(self, customer: Regular) -> List<Passerby> {
-  @app.week.evening.passersby(0).filter(person => person.remark?.by == customer)
-}
-
 // A player with every regular, at opening, on an evening when that customer will set off at that
 // minute to tell of dark clouds. These events follow, and `skipped` passes over such evenings.
 fn Player.after_clouds(customer: Regular, time: Tick, events: [Event], skipped: Int) -> Player {
@@ -1034,7 +1017,7 @@ fn Player.after_clouds(customer: Regular, time: Tick, events: [Event], skipped: 
   var found = 0
   for seed in 0..2000 {
     var rng = random.new(seed)
-    evening = Evening.new(town, edit rng, 115)
+    evening = Evening.new(town, edit rng, goodwill_for_everyone)
     var later = copy evening
     run_until(edit later, time + 10 * hours.minute)
     is_wanted = later.passersby(0).any(person => {
@@ -1071,7 +1054,12 @@ fn tally_of(screen: Str) -> List<Text> {
 
 // She's away when it starts to rain, and when that rush starts a minute later.
 fn Player.with_priya_away(what: Happening, skipped: Int) -> Player {
-  Player.after_clouds(:priya, at(20, 7), [rush(:rain, at(20, 10)), rush(what, at(20, 11))], skipped)
+  Player.after_clouds(
+    :priya,
+    at(20, 7),
+    [half_hour_of(:rain, at(20, 10)), half_hour_of(what, at(20, 11))],
+    skipped,
+  )
 }
 
 test "Priya tells of an alarm before the rain that began first, while it still earns" {
@@ -1080,7 +1068,7 @@ test "Priya tells of an alarm before the rain that began first, while it still e
   expect screen.lines()
     .any(line => line.contains("Priya (Offices)") and line.contains("fire alarm"))
   _ = player.press("a")
-  expect goodwill_on(player.wait(4)) > 115
+  expect goodwill_on(player.wait(4)) > goodwill_for_everyone
 }
 
 test "she tells of a meeting at the same moment, and the tally is the same all evening" {
@@ -1091,7 +1079,7 @@ test "she tells of a meeting at the same moment, and the tally is the same all e
     expect tally_of(players[0].skip_to(time)) == tally_of(players[1].skip_to(time))
   }
 
-  trips = players.map(player => player.trips_of(:priya)[1])
+  trips = players.map(player => trips_of(:priya, player.app.week.evening.passersby(0))[1])
   expect trips[0].remark?.about == Happening.fire_alarm
   expect trips[1].remark?.about == Happening.late_meeting
   expect floor.reaches_kiosk(trips[0]) == floor.reaches_kiosk(trips[1])
@@ -1100,8 +1088,8 @@ test "she tells of a meeting at the same moment, and the tally is the same all e
 test "Mrs. Ito tells of a swan before the fountain and the rain" {
   events = [
     Event { what: :fountain_show, from: at(18, 18), until: at(18, 40) },
-    rush(:rain, at(18, 18) + 3),
-    rush(:swan_loose, at(18, 18) + 6),
+    half_hour_of(:rain, at(18, 18) + 3),
+    half_hour_of(:swan_loose, at(18, 18) + 6),
   ]
 
   var player = Player.after_clouds(:ito, at(18, 17), events, each(0..8))

@@ -29,10 +29,11 @@ pub fn Week.new(seed: Int) -> Week {
   claim result.evening.notices().is_empty() and result.evening.goodwill() == 0
   claim not result.evening.has_late_edition()
 
-  Week { seed, day: :monday, evening: open(seed, :monday, 0) }
+  Week { seed, day: :monday, evening: open_evening(seed, :monday, 0) }
 }
 
-fn open(seed: Int, day: Day, goodwill: Int) -> Evening {
+// That evening of a seed's week, for a kiosk that opens it with that much goodwill.
+pub fn open_evening(seed: Int, day: Day, goodwill: Int) -> Evening {
   var rng = random.stream(seed, Int(day))
   town = schedule.plan(edit rng, day.red_herrings)
 
@@ -58,7 +59,7 @@ pub fn Week.open_tomorrow(edit self) {
 
   if @evening.is_over() and @tomorrow() is some(day) {
     // Ill will is forgotten overnight, so that one bad evening can't spoil the week.
-    @evening = open(@seed, day, max(@evening.goodwill(), 0))
+    @evening = open_evening(@seed, day, max(@evening.goodwill(), 0))
     @day = day
   }
 }

@@ -3,9 +3,6 @@ import ./helpers { play_until, run_to_closing, run_until }
 import ./hours
 import ./town { Town }
 
-// That evening of a seed's week, for a kiosk that opens it with that much goodwill.
-pub fn evening_of(seed: Int, day: Day, goodwill: Int) -> Evening { open(seed, day, goodwill) }
-
 test "a week is five different evenings, which can't be skipped" (seed: Int) {
   var week = Week.new(seed), towns = List<Town>()
   for day in Day.all {
@@ -24,7 +21,7 @@ test "a week is five different evenings, which can't be skipped" (seed: Int) {
 
 test "goodwill carries over to the next evening, but ill will doesn't" {
   (at_closing, next_day) = each((9, 9), (-4, 0))
-  var week = Week { seed: 1, day: :monday, evening: open(1, :monday, at_closing) }
+  var week = Week { seed: 1, day: :monday, evening: open_evening(1, :monday, at_closing) }
   run_until(edit week.evening, hours.closing)
   week.open_tomorrow()
   expect week.evening.goodwill() == next_day
@@ -89,7 +86,7 @@ test "rushes come on top of the evening that a seed would have without them" (se
   var rng = random.stream(seed, Int(day))
   town = schedule.plan(edit rng, day.red_herrings)
   var without = Week { seed, day, evening: Evening.new(town, edit rng) }
-  var week = Week { seed, day, evening: open(seed, day, 0) }
+  var week = Week { seed, day, evening: open_evening(seed, day, 0) }
   run_until(edit without.evening, hours.closing)
   events = run_to_closing(edit week.evening).events
   expect events.filter(event => rushes.caused_by(event.what) is none) == town.events
@@ -101,7 +98,7 @@ test "rushes come on top of the evening that a seed would have without them" (se
 
 test "only Friday pays extra" (seed: Int) {
   day = each(Day.all)
-  var evening = open(seed, day, 0)
+  var evening = open_evening(seed, day, 0)
   play_until(edit evening, hours.closing, 1, (edit so_far) => {
     for headline in Headline.all { so_far.post(headline) }
   })
