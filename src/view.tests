@@ -1,62 +1,19 @@
 // A Session runs the view with no terminal.
 import random
-import ./crowd { Clue, Passerby }
-import ./evening { Evening }
+import ./crowd { Clue, Crowd, Passerby }
 import ./floor
 import ./helpers {
   fullest_without_rushes, goodwill_for_everyone, half_hour_of, in_one_line, play_until, run_until,
   run_while, trips_of,
 }
 import ./hours { Tick, at }
-import ./news { Verdict }
 import ./places { Place }
 import ./rushes { Rush }
+import ./screens/player {
+  Player, Situation, board_of, chart_cell, clock_of, goodwill_on, left, right, tally_of,
+}
 import ./town { Event, Happening, Town }
 import ./week { Day, Week }
-
-const left: Text = "\x1b[D"
-const right: Text = "\x1b[C"
-
-type Player { app: App, session: ui.Session = ui.Session.new((80, 24)) }
-
-fn Player.new(seed: Int = 1) -> Player {
-  var player = Player { app: App.new(seed) }
-  _ = player.press("\r")
-  player
-}
-
-// A player whose evening has just these events.
-fn Player.during(events: [Event], goodwill: Int = 0) -> Player {
-  var player = Player.new(), rng = random.new(1)
-  player.app.week.evening = Evening.new(Town { events }, edit rng, goodwill)
-  player
-}
-
-fn Player.frame(edit self) -> Frame {
-  @session.render((edit provider) => with ui.View = edit provider { show(edit @app) })
-}
-
-fn Player.screen(edit self) -> Text { @frame().text() }
-
-fn Player.verdicts(self) -> List<Verdict> {
-  @app.week.evening.notices().map(notice => notice.verdict)
-}
-
-fn Player.tick(edit self) {
-  @session.advance(@app.tick_period())
-  _ = @frame()
-}
-
-fn Player.press(edit self, keys: Str) -> Text {
-  @session.send_keys(keys)
-  @screen()
-}
-
-// Lets the real time pass that the town would need for these minutes.
-fn Player.wait(edit self, minutes: Int) -> Text {
-  for _ in 0..minutes * hours.minute { @tick() }
-  @screen()
-}
 
 test "the concourse shows the kiosk, and each stairway with its walk" {
   var player = Player.new()
@@ -112,11 +69,6 @@ test "a verdict comes back four minutes later, and is for the time of posting" {
   checked = player.wait(1)
   expect checked.contains("Raining 18:18 just in time +1") and checked.contains("Goodwill 1")
   expect checked.contains("r Raining          +1") and not checked.contains("…")
-}
-
-// The part of the screen that has the notice board.
-fn board_of(screen: Str) -> List<Text> {
-  screen.lines()[14..20].map(line => copy line.cut_text("│").1?.trim() else "")
 }
 
 test "the board has each headline's latest amount, and the newest verdict in words" {
@@ -260,7 +212,7 @@ test "the last regular takes 115 goodwill" {
 }
 
 test "the game starts with the guide, and the town waits whenever it's open" {
-  var player = Player { app: App.new(1) }
+  var player = Player.launch(1)
   expect player.wait(2).contains("WHAT'S HAPPENING UPSTAIRS")
   expect player.press("r\r").contains("Monday 18:00")
   _ = player.press("?")
@@ -379,47 +331,13 @@ test "q asks first even when the terminal is too small" {
   expect player.session.has_quit()
 }
 
-type Page = guide | kiosk | paused | report | briefing | last_report | farewell
-
-// A player who has played for a while, and is now looking at that page.
-fn Player.on(page: Page) -> Player {
-  var player = Player.new()
-  _ = player.wait(1)
-  match page {
-    :guide => _ = player.press("?")
-    :kiosk => {}
-    :paused => _ = player.press(" ")
-    :report => player.skip_to_closing()
-    :briefing => {
-      player.skip_to_closing()
-      _ = player.press("\r")
-    }
-    :last_report | :farewell => {
-      for _ in 0..5 {
-        _ = player.press("\r\r")
-        player.skip_to_closing()
-      }
-
-      if page is :farewell { _ = player.press("\r") }
-    }
-  }
-
-  player
-}
-
-fn Player.skip_to(edit self, time: Tick) -> Text {
-  run_until(edit @app.week.evening, time)
-  @screen()
-}
-
-fn Player.skip_to_closing(edit self) { _ = @skip_to(hours.closing) }
-
 test "on any page and at any size, it takes q and then y to end a week in progress" (
-  page: Page,
+  page: Situation,
   columns: u8,
   rows: u8,
 ) {
-  var player = Player.on(page)
+  var player = Player.new()
+  player.get_to(page)
   player.session.resize((Int(columns), Int(rows)))
   _ = player.screen()
   _ = player.press("q")
@@ -431,19 +349,21 @@ test "on any page and at any size, it takes q and then y to end a week in progre
 }
 
 test "? opens the guide from the report" {
-  var player = Player.on(:report)
+  var player = Player.new()
+  player.get_to(:report)
   expect player.press("?").contains("WHAT'S HAPPENING UPSTAIRS")
 }
 
 test "the guide opens from every page, and each way out of it leads back to that page" {
-  var player = Player.on(each(Page.all.filter(page => page is not :guide)))
+  var player = Player.new()
+  player.get_to(each(Situation.all.filter(page => page is not :guide)))
   before = player.screen()
   expect player.press("?").contains("WHAT'S HAPPENING UPSTAIRS")
   expect player.press(each("\r", " ", "?", "\x1b")) == before
 }
 
 test "a week that's played by its keys earns what the same notices do" (seed: Int) {
-  var player = Player { app: App.new(seed) }, direct = Week.new(seed)
+  var player = Player.launch(seed), direct = Week.new(seed)
   for _ in 0..5 {
     _ = player.press("\r\r")
     direct.open_tomorrow()
@@ -460,7 +380,8 @@ test "a week that's played by its keys earns what the same notices do" (seed: In
 }
 
 test "each hint in the guide has the mark of the clue that it's about" {
-  var player = Player.on(:guide)
+  var player = Player.new()
+  player.get_to(:guide)
   screen = player.screen()
   for hint in [
     "☂ Rain wets",
@@ -477,7 +398,8 @@ test "each hint in the guide has the mark of the clue that it's about" {
 }
 
 test "the guide's second page has all three rushes, and it opens again at its first" {
-  var player = Player.on(:guide)
+  var player = Player.new()
+  player.get_to(:guide)
   first = player.screen()
   expect first.contains("(1 of 2)") and player.press(left) == first
   second = player.press(right)
@@ -511,13 +433,15 @@ test "an evening's new headline has a page, where the town waits and only Enter 
 }
 
 test "the guide gives both costs" {
-  var player = Player.on(:guide)
+  var player = Player.new()
+  player.get_to(:guide)
   page = in_one_line(player.screen())
   expect page.contains("A wrong one costs 2. A true one costs 1 if")
 }
 
 test "the guide explains the late edition" {
-  var player = Player.on(:guide)
+  var player = Player.new()
+  player.get_to(:guide)
   expect in_one_line(player.screen()).contains("Friday from 20:00 is the late edition: ")
 }
 
@@ -530,29 +454,13 @@ test "an evening takes about five minutes" {
   expect 5m <= App.new(1).tick_period() * (hours.closing - hours.opening) < 6m
 }
 
-// A player on Monday of --seed 3, who has pressed those keys at those times. It rains from 18:22 to
-// 18:48 and from 20:02 to 20:31, there are sales from 18:13 and 19:42, and the trains never stop.
-fn Player.after(presses: [(Str, Tick)]) -> Player {
-  var player = Player.new(3)
-  player.press_at(presses)
-  player
-}
-
-fn Player.press_at(edit self, presses: [(Str, Tick)]) {
-  for (key, time) in presses {
-    _ = @skip_to(time)
-    _ = @press(key)
-  }
-}
-
-// What the report's chart has on that bar, in the cell for that time.
-fn chart_cell(screen: Str, bar: Str, time: Tick) -> Char {
-  row = screen.lines().first_where(line => line.starts_with(" {bar} ")) else panic("no bar")
-  row.char_list()[18 + (time - hours.opening) / (3 * hours.minute)]
-}
+// On this seed's Monday it rains from 18:22 to 18:48 and from 20:02 to 20:31, there are sales from
+// 18:13 and 19:42, and the trains never stop.
+const showers_and_sales = 3
 
 test "the chart shows a wrong notice, though a true one followed it in the same cell" {
-  var player = Player.after([("r", at(18, 0)), ("d", at(18, 1))])
+  var player = Player.new(showers_and_sales)
+  player.press_at([("r", at(18, 0)), ("d", at(18, 1))])
   screen = player.skip_to(hours.closing)
   expect screen.contains("Goodwill -3 ") and screen.contains("Wrong notices: 1, for -2 goodwill")
   expect screen.contains("Not news: 1, for -1 goodwill")
@@ -560,7 +468,8 @@ test "the chart shows a wrong notice, though a true one followed it in the same 
 }
 
 test "what has been so all evening costs 1, once its verdict is back" {
-  var player = Player.after([("m", at(18, 1)), ("m", at(18, 3))])
+  var player = Player.new(showers_and_sales)
+  player.press_at([("m", at(18, 1)), ("m", at(18, 3))])
   expect player.skip_to(at(18, 4)).contains("Goodwill 0 ")
   checked = player.skip_to(at(18, 6))
   expect checked.contains("18:01 true, not news -1") and checked.contains("Goodwill -1 ")
@@ -575,7 +484,8 @@ test "what has been so all evening costs 1, once its verdict is back" {
 }
 
 test "posting a scoop again can lose the regular that it won" {
-  var player = Player.after([("s", at(18, 16))])
+  var player = Player.new(showers_and_sales)
+  player.press_at([("s", at(18, 16))])
   won = player.skip_to(at(18, 22))
   expect won.contains("18:16 a scoop! +3")
   expect won.contains("18:20 Mrs. Ito, who comes from the Park, is now a regular.")
@@ -592,7 +502,8 @@ test "posting a scoop again can lose the regular that it won" {
 }
 
 test "a late first report is free, but a second isn't" {
-  var player = Player.after([("s", at(20, 7))])
+  var player = Player.new(showers_and_sales)
+  player.press_at([("s", at(20, 7))])
   late = player.skip_to(at(20, 12))
   expect late.contains("20:07 true, but late") and late.contains("Goodwill 0 ")
   _ = player.press("s")
@@ -605,47 +516,49 @@ test "a late first report is free, but a second isn't" {
 }
 
 test "neither a wrong notice nor an earlier shower makes a true one a repeat" {
-  var player = Player.after([("r", at(18, 0)), ("r", at(18, 25)), ("r", at(20, 5))])
+  var player = Player.new(showers_and_sales)
+  player.press_at([("r", at(18, 0)), ("r", at(18, 25)), ("r", at(20, 5))])
   screen = player.skip_to(hours.closing)
   expect player.verdicts() == [:wrong, :scoop, :scoop] and screen.contains("Goodwill 4 ")
   expect screen.contains("Not news: none")
 }
 
 test "the old weather costs 1 just before a change, and the new is still a scoop" {
-  var player = Player.after([("d", at(18, 21)), ("r", at(18, 23))])
+  var player = Player.new(showers_and_sales)
+  player.press_at([("d", at(18, 21)), ("r", at(18, 23))])
   screen = player.skip_to(hours.closing)
   expect player.verdicts() == [:not_news, :scoop] and screen.contains("Goodwill 2 ")
   expect chart_cell(screen, "Raining", at(18, 23)) == '='
 }
 
 test "a late notice is free after a wrong one, and doesn't hide it" {
-  var player = Player.after([("d", at(18, 46)), ("r", at(18, 47))])
+  var player = Player.new(showers_and_sales)
+  player.press_at([("d", at(18, 46)), ("r", at(18, 47))])
   screen = player.skip_to(hours.closing)
   expect player.verdicts() == [:wrong, :late] and screen.contains("Goodwill -2 ")
   expect chart_cell(screen, "Raining", at(18, 46)) == '✗'
 }
 
 test "a repeat that's still being checked is charged at closing, and carried over" {
-  var player = Player.after([("d", at(20, 34)), ("d", at(20, 58))])
+  var player = Player.new(showers_and_sales)
+  player.press_at([("d", at(20, 34)), ("d", at(20, 58))])
   expect player.skip_to(hours.closing - 1).contains("Goodwill 3 ")
   expect player.skip_to(hours.closing).contains("Goodwill 2 ")
   tuesday = player.press("\r")
   expect tuesday.contains("Tuesday 18:00") and tuesday.contains("Goodwill 2   Regulars 0/8")
 }
 
-// A player who is looking at the report of an evening with that many sales.
-fn Player.after_sales(count: Int) -> Player {
-  var player = Player.during(List.filled_by(count, index => {
+// Each takes a row of the report.
+fn sales(count: Int) -> List<Event> {
+  List.filled_by(count, index => {
     Event { what: :sale, from: at(18, 1 + 2 * index), until: at(18, 2 + 2 * index) }
-  }))
-
-  player.skip_to_closing()
-  player
+  })
 }
 
 test "a report of any length can be read in full, a page at a time" {
   count = each(0..32)
-  var player = Player.after_sales(count)
+  var player = Player.during(sales(count))
+  player.skip_to_closing()
   pages = Set.of([player.screen()] + List.filled_by(3, _ => player.press(right))).keys()
   expect pages.sum(page => page.count("missed")) == count
   expect pages.all(page => page.contains("first true report") and page.contains("q quit"))
@@ -655,7 +568,8 @@ test "a report of any length can be read in full, a page at a time" {
 }
 
 test "the report's pages turn both ways, and stop at each end" {
-  var player = Player.after_sales(20)
+  var player = Player.during(sales(20))
+  player.skip_to_closing()
   first = player.screen()
   expect first.contains("(1 of 2)") and player.press(left) == first
   second = player.press(right)
@@ -664,7 +578,8 @@ test "the report's pages turn both ways, and stop at each end" {
 }
 
 test "Enter leaves the report from a later page, and the next report opens at its first" {
-  var player = Player.after_sales(20)
+  var player = Player.during(sales(20))
+  player.skip_to_closing()
   expect player.press(right + "\r\r").contains("Tuesday 18:00")
   expect player.skip_to(hours.closing).contains("Tuesday 21:00") and player.app.report_page == 0
 }
@@ -674,7 +589,8 @@ fn has_new_headline(screen: Str) -> Bool {
 }
 
 test "on Monday the new keys do nothing, and Tuesday waits on the page about the fire alarm" {
-  var player = Player.after([("acw", at(18, 10)), ("s", at(18, 16))])
+  var player = Player.new(showers_and_sales)
+  player.press_at([("acw", at(18, 10)), ("s", at(18, 16))])
   expect not has_new_headline(player.screen())
   screen = player.skip_to(hours.closing)
   expect screen.contains("Goodwill 3 ") and not has_new_headline(screen)
@@ -718,10 +634,6 @@ test "Tuesday has all that it had before there were rushes, and three of those" 
   expect text.count("missed") + count_leads(text) == 10 + 3
 }
 
-fn Player.people_with(self, clue: Clue) -> List<Passerby> {
-  @app.week.evening.passersby(0).filter(person => person.clues.has(clue))
-}
-
 // Whether the last step that each of them takes on the floor is onto that stairway.
 fn all_leave_by(people: [Passerby], place: Place) -> Bool {
   not people.is_empty() and people.all(person => {
@@ -732,12 +644,16 @@ fn all_leave_by(people: [Passerby], place: Place) -> Bool {
   })
 }
 
+fn people_with(player: Player, clue: Clue) -> List<Passerby> {
+  player.app.week.evening.passersby(0).filter(person => person.clues.has(clue))
+}
+
 test "an alarm's runners come down after their walk, and leave by the Park stairs" {
   var player = Player.during([half_hour_of(:fire_alarm, at(19, 10))])
   _ = player.skip_to(at(19, 14) - 1)
-  expect player.people_with(:running).is_empty()
+  expect people_with(player, :running).is_empty()
   player.skip_to_closing()
-  expect all_leave_by(player.people_with(:running), :park)
+  expect all_leave_by(people_with(player, :running), :park)
 }
 
 test "an alarm is judged as it was at posting, with the walk from the Offices" {
@@ -763,7 +679,7 @@ test "a meeting's runners leave by the Buses stairs, and it's no fire alarm" {
   _ = player.press("a")
   expect player.wait(4).contains("Fire alarm 19:18 wrong -2")
   screen = player.skip_to(hours.closing)
-  expect all_leave_by(player.people_with(:running), :buses)
+  expect all_leave_by(people_with(player, :running), :buses)
   expect chart_cell(screen, "Fire alarm", at(19, 18)) == '✗'
   expect screen.contains("False leads: a meeting that overran at 19:10")
 }
@@ -793,7 +709,7 @@ test "Wendell says that a coach is only delayed, if he's a regular" {
   expect screen.contains("Coach canceled 20:16 wrong -2")
   expect screen.contains("Wendell (Buses): “") == (goodwill == 35)
   expect screen.contains("only delayed") == (goodwill == 35)
-  expect all_leave_by(player.people_with(:suitcase), :store)
+  expect all_leave_by(people_with(player, :suitcase), :store)
 }
 
 // The longest report of all, which has nine rushes too. Those whose bit is set in `news` are news.
@@ -846,21 +762,6 @@ test "the board shows nine notices being checked, and then what each earned or c
   ]
 }
 
-// A player who has posted nothing all week, and has just opened the kiosk on that day.
-fn Player.opening_on(day: Day, seed: Int) -> Player {
-  var player = Player.new(seed)
-  while player.app.week.day != day {
-    player.skip_to_closing()
-    _ = player.press("\r\r")
-  }
-
-  player
-}
-
-fn goodwill_on(screen: Str) -> Int {
-  screen.cut_text("Goodwill ").1?.cut(' ').0.to_int() else panic("no goodwill in {screen}")
-}
-
 // Adds up the numbers that have a sign.
 fn sum_of_amounts(text: Str) -> Int {
   text.words().filter(word => word[0] is '+' | '-').sum(word => word.to_int() else panic("{word}"))
@@ -870,7 +771,7 @@ fn sum_of_amounts(text: Str) -> Int {
 test "the amounts on the board, in words and in the report each add up to the goodwill" (
   seed: Int,
 ) {
-  var player = Player.opening_on(each(Day.all), seed), rng = random.new(seed), total = 0
+  var player = Player.new(seed, each(Day.all)), rng = random.new(seed), total = 0
   headlines = player.app.week.evening.headlines
   for time in hours.opening..at(20, 56) by 4 * hours.minute {
     headline = headlines[rng.below(headlines.size)]
@@ -890,22 +791,12 @@ test "the amounts on the board, in words and in the report each add up to the go
   expect shown == goodwill_on(pages[0])
 }
 
-// There's a fire alarm at 19:11, the rain stops at 20:01, and a coach is canceled at 20:24.
-fn Player.on_friday() -> Player { Player.opening_on(:friday, 41) }
-
-// A player whose Friday has just these events.
-fn Player.on_friday_with(events: [Event], goodwill: Int = 0) -> Player {
-  var player = Player.on_friday(), rng = random.new(1)
-  player.app.week.evening = Evening.new(Town { events }, edit rng, goodwill, has_late_edition: true)
-  player
-}
-
-fn Player.read_report(edit self) -> Text {
-  in_one_line(@skip_to(hours.closing)) + in_one_line(@press(right))
-}
+// On this seed's Friday there's a fire alarm at 19:11, the rain stops at 20:01, and a coach is
+// canceled at 20:24.
+const late_news = 41
 
 test "Friday's last hour pays 1 more for news, and charges the same for mistakes" {
-  var player = Player.on_friday()
+  var player = Player.new(late_news, :friday)
   for (key, time, verdict) in [
     ("a", at(19, 18), "Fire alarm 19:18 a scoop! +3"),
     ("d", at(20, 5), "Dry again 20:05 a scoop! +4"),
@@ -934,7 +825,7 @@ test "Friday's last hour pays 1 more for news, and charges the same for mistakes
 test "each slower verdict has the extra too, unless it earns nothing" {
   (minutes, verdict, amount) =
     each((11, "early +3", 3), (18, "just in time +2", 2), (30, "true, but late", 0))
-  var player = Player.on_friday()
+  var player = Player.new(late_news, :friday)
   player.press_at([("d", at(20, minutes))])
   board = board_of(player.wait(4))
   expect board[5] == "Dry again 20:{minutes} {verdict}"
@@ -944,13 +835,13 @@ test "each slower verdict has the extra too, unless it earns nothing" {
 }
 
 test "Thursday's last hour is like any other" {
-  var player = Player.opening_on(:thursday, 41)
+  var player = Player.new(late_news, :thursday)
   player.press_at([("t", at(20, 17))])
   expect player.wait(4).contains("Trains stopped 20:17 a scoop! +3")
 }
 
 test "the extra comes back with the verdict, and wins a regular" {
-  var player = Player.on_friday()
+  var player = Player.new(late_news, :friday)
   player.press_at([("c", at(20, 29))])
   waiting = player.skip_to(at(20, 32))
   expect waiting.contains("c Coach canceled  …") and waiting.contains("Goodwill 0 ")
@@ -961,7 +852,7 @@ test "the extra comes back with the verdict, and wins a regular" {
 
 test "a verdict that comes back at closing has its extra" {
   var player =
-    Player.on_friday_with([Event { what: :stoppage, from: at(20, 14), until: at(20, 48) }])
+    Player.during([Event { what: :stoppage, from: at(20, 14), until: at(20, 48) }], day: :friday)
   player.press_at([("m", at(20, 58))])
   expect goodwill_on(player.skip_to(hours.closing - 1)) == 0
   expect player.read_report().contains("20:48 Trains moving posted within 10 min early +3")
@@ -969,17 +860,14 @@ test "a verdict that comes back at closing has its extra" {
 }
 
 test "holding a scoop back until 20:00 gains nothing" {
-  var player = Player.on_friday_with([half_hour_of(:rain, at(19, 56))])
+  var player = Player.during([half_hour_of(:rain, at(19, 56))], day: :friday)
   player.press_at([("r", each(at(19, 59), at(20, 0)))])
   screen = player.wait(4)
   expect screen.contains("a scoop! +3") and goodwill_on(screen) == 3
 }
 
-// What the top line says to the left of the goodwill.
-fn clock_of(screen: Str) -> Text { copy screen.cut_text("Goodwill").0.trim() }
-
 test "the top line says late edition from 20:00 until closing, beside paused or fast" {
-  var player = Player.on_friday()
+  var player = Player.new(late_news, :friday)
   expect clock_of(player.skip_to(at(20, 0) - 1)) == "Friday 19:59"
   expect clock_of(player.skip_to(at(20, 0))) == "Friday 20:00 late edition"
   expect clock_of(player.press(" ")) == "Friday 20:00 late edition paused"
@@ -990,14 +878,14 @@ test "the top line says late edition from 20:00 until closing, beside paused or 
 }
 
 test "it never says so on another evening" {
-  var player = Player.opening_on(each(Day.all[..4]), 41)
+  var player = Player.new(late_news, each(Day.all[..4]))
   for time in hours.opening..=hours.closing by 5 * hours.minute {
     expect not player.skip_to(time).contains("late edition")
   }
 }
 
 test "the top line has room for the late edition, as its extra wins the last regular" {
-  var player = Player.on_friday_with([half_hour_of(:swan_loose, at(20, 10))], 111)
+  var player = Player.during([half_hour_of(:swan_loose, at(20, 10))], 111, day: :friday)
   player.press_at([("w" + each("", " ", "f"), at(20, 15))])
   for time in at(20, 15)..at(20, 19) {
     top = copy player.skip_to(time).lines()[0]
@@ -1010,28 +898,18 @@ test "the top line has room for the late edition, as its extra wins the last reg
   expect screen.contains("Goodwill 115   Regulars 8/8")
 }
 
-// A player with every regular, at opening, on an evening when that customer will set off at that
-// minute to tell of dark clouds. These events follow, and `skipped` passes over such evenings.
-fn Player.after_clouds(customer: Regular, time: Tick, events: [Event], skipped: Int) -> Player {
-  town = Town { events: [Event { what: :clouds, from: time, until: events[0].from }] + events }
+// A seed for the crowd, with which that customer sets off to tell of the first of these events
+// within a minute of its start. `skipped` passes over that many such seeds.
+fn seed_that_sends_off(customer: Regular, events: [Event], skipped: Int) -> Int {
   var found = 0
   for seed in 0..2000 {
     var rng = random.new(seed)
-    evening = Evening.new(town, edit rng, goodwill_for_everyone)
-    var later = copy evening
-    run_until(edit later, time + 10 * hours.minute)
-    is_wanted = later.passersby(0).any(person => {
-      person.remark?.by == customer
-        and person.remark?.about == Happening.clouds
-        and person.set_off < time + hours.minute
-    })
-
-    if not is_wanted { continue }
-    found += 1
-    if found > skipped {
-      var player = Player.new()
-      player.app.week.evening = evening
-      return player
+    people = Crowd.new(Town { events }, edit rng).arrivals(0, hours.closing)
+    if trips_of(customer, people).any(trip => {
+      trip.remark?.about == events[0].what and trip.set_off < events[0].from + hours.minute
+    }) {
+      if found == skipped { return seed }
+      found += 1
     }
   }
 
@@ -1039,32 +917,28 @@ fn Player.after_clouds(customer: Regular, time: Tick, events: [Event], skipped: 
 }
 
 // Waits until that customer has made their second remark.
-fn Player.hear_again(edit self, customer: Regular) -> Text {
-  run_while(edit @app.week.evening, evening => {
+fn hear_again(edit player: Player, customer: Regular) -> Text {
+  run_while(edit player.app.week.evening, evening => {
     evening.remarks().count(heard => heard.remark.by == customer) < 2
   })
 
-  @screen()
+  player.screen()
 }
 
-// The part of the screen that has the tally.
-fn tally_of(screen: Str) -> List<Text> {
-  screen.lines()[14..20].map(line => copy line.cut_text("│").0)
-}
-
-// She's away when it starts to rain, and when that rush starts a minute later.
-fn Player.with_priya_away(what: Happening, skipped: Int) -> Player {
-  Player.after_clouds(
-    :priya,
-    at(20, 7),
-    [half_hour_of(:rain, at(20, 10)), half_hour_of(what, at(20, 11))],
-    skipped,
-  )
+// If Priya sets off to tell of the clouds, she's away for the start of the rain and of that rush.
+fn while_priya_is_away(rush: Happening) -> List<Event> {
+  [
+    Event { what: :clouds, from: at(20, 7), until: at(20, 10) },
+    half_hour_of(:rain, at(20, 10)),
+    half_hour_of(rush, at(20, 11)),
+  ]
 }
 
 test "Priya tells of an alarm before the rain that began first, while it still earns" {
-  var player = Player.with_priya_away(:fire_alarm, each(0..8))
-  screen = player.hear_again(:priya)
+  events = while_priya_is_away(:fire_alarm)
+  crowd_seed = seed_that_sends_off(:priya, events, each(0..8))
+  var player = Player.during(events, goodwill_for_everyone, crowd_seed: crowd_seed)
+  screen = hear_again(edit player, :priya)
   expect screen.lines()
     .any(line => line.contains("Priya (Offices)") and line.contains("fire alarm"))
   _ = player.press("a")
@@ -1073,8 +947,12 @@ test "Priya tells of an alarm before the rain that began first, while it still e
 
 test "she tells of a meeting at the same moment, and the tally is the same all evening" {
   skipped = each(0..3)
-  var players =
-    [Happening.fire_alarm, :late_meeting].map(what => Player.with_priya_away(what, skipped))
+  var players = [Happening.fire_alarm, :late_meeting].map(what => {
+    events = while_priya_is_away(what)
+    crowd_seed = seed_that_sends_off(:priya, events, skipped)
+    Player.during(events, goodwill_for_everyone, crowd_seed: crowd_seed)
+  })
+
   for time in hours.opening..hours.closing by hours.minute {
     expect tally_of(players[0].skip_to(time)) == tally_of(players[1].skip_to(time))
   }
@@ -1087,13 +965,15 @@ test "she tells of a meeting at the same moment, and the tally is the same all e
 
 test "Mrs. Ito tells of a swan before the fountain and the rain" {
   events = [
+    Event { what: :clouds, from: at(18, 17), until: at(18, 18) },
     Event { what: :fountain_show, from: at(18, 18), until: at(18, 40) },
     half_hour_of(:rain, at(18, 18) + 3),
     half_hour_of(:swan_loose, at(18, 18) + 6),
   ]
 
-  var player = Player.after_clouds(:ito, at(18, 17), events, each(0..8))
-  screen = player.hear_again(:ito)
+  crowd_seed = seed_that_sends_off(:ito, events, each(0..8))
+  var player = Player.during(events, goodwill_for_everyone, crowd_seed: crowd_seed)
+  screen = hear_again(edit player, :ito)
   expect screen.lines().any(line => line.contains("Mrs. Ito (Park)") and line.contains("swan"))
 }
 
@@ -1109,7 +989,8 @@ test "the report's minutes change just when the verdict does" {
     (35, 45, "posted within 23 min", "true, but late"),
   )
 
-  var player = Player.after([("s", at(18, minutes) + seconds / 5)])
+  var player = Player.new(showers_and_sales)
+  player.press_at([("s", at(18, minutes) + seconds / 5)])
   expect player.read_report().contains("18:13 Sale on {delay} {verdict} ")
 }
 
@@ -1121,8 +1002,9 @@ test "the report has room for a long delay beside its verdict" {
 }
 
 test "the guide and Tuesday's page say that runners to the Buses don't rule out an alarm" {
-  page = each(Page.guide, :briefing)
-  var player = Player.on(page)
+  page = each(Situation.guide, :briefing)
+  var player = Player.new()
+  player.get_to(page)
   text = in_one_line(if page is :guide { player.press(right) } else { player.screen() })
   expect not text.contains("only a meeting")
   expect text.contains("to the Park always mean a fire alarm.")
@@ -1132,7 +1014,8 @@ test "the guide and Tuesday's page say that runners to the Buses don't rule out 
 }
 
 test "the guide tells the coach and the swan from their lookalikes" {
-  var player = Player.on(:guide)
+  var player = Player.new()
+  player.get_to(:guide)
   text = in_one_line(player.press(right))
   for sentence in [
     "Suitcases from the Buses go to the Station if the coach is canceled.",
@@ -1145,9 +1028,9 @@ test "the guide tells the coach and the swan from their lookalikes" {
 }
 
 test "an alarm is a scoop while a meeting's runners are on their way to the Buses" {
-  var player = Player.opening_on(:tuesday, 12)
+  var player = Player.new(12, :tuesday)
   player.press_at([("a", at(19, 24))])
-  runners = player.people_with(:running)
+  runners = people_with(player, :running)
     .filter(person => person.from is :offices and person.arrival > at(19, 16))
   expect Set.of(runners.map(person => person.to)) == Set.of([Place.park, :buses])
   expect player.wait(4).contains("Fire alarm 19:24 a scoop! +3")
