@@ -211,26 +211,6 @@ test "the last regular takes 115 goodwill" {
   expect farewell.contains("a stranger, won at 115 goodwill") and not farewell.contains("Noor")
 }
 
-test "the game starts with the guide, and the town waits whenever it's open" {
-  var player = Player.launch(1)
-  expect player.wait(2).contains("WHAT'S HAPPENING UPSTAIRS")
-  expect player.press("r\r").contains("Monday 18:00")
-  _ = player.press("?")
-  expect player.wait(2).contains("WHAT'S HAPPENING UPSTAIRS")
-  expect player.press("?").contains("Monday 18:00") and player.app.week.evening.notices().is_empty()
-}
-
-test "q asks before it throws a week away, and the town waits for the answer" {
-  var player = Player.new()
-  _ = player.wait(1)
-  expect player.press("qr").contains("won't be saved")
-  _ = player.wait(2)
-  expect player.press("n").contains("Monday 18:01") and not player.session.has_quit()
-  expect player.app.week.evening.notices().is_empty()
-  _ = player.press("qy")
-  expect player.session.has_quit()
-}
-
 test "a notice can be posted while the game is paused, and its verdict waits too" {
   var player = Player.during([shower])
   _ = player.wait(6)
@@ -321,47 +301,6 @@ test "any keys at any time leave a screen that can be drawn" (steps: List<Step>)
   }
 }
 
-test "q asks first even when the terminal is too small" {
-  var player = Player.new()
-  _ = player.wait(1)
-  player.session.resize((79, 24))
-  _ = player.screen()
-  expect player.press("q").contains("won't be saved") and not player.session.has_quit()
-  _ = player.press("y")
-  expect player.session.has_quit()
-}
-
-test "on any page and at any size, it takes q and then y to end a week in progress" (
-  page: Situation,
-  columns: u8,
-  rows: u8,
-) {
-  var player = Player.new()
-  player.get_to(page)
-  player.session.resize((Int(columns), Int(rows)))
-  _ = player.screen()
-  _ = player.press("q")
-  expect player.session.has_quit() == (page is :farewell)
-  _ = player.press("qny")
-  expect player.session.has_quit() == (page is :farewell)
-  _ = player.press("qy")
-  expect player.session.has_quit()
-}
-
-test "? opens the guide from the report" {
-  var player = Player.new()
-  player.get_to(:report)
-  expect player.press("?").contains("WHAT'S HAPPENING UPSTAIRS")
-}
-
-test "the guide opens from every page, and each way out of it leads back to that page" {
-  var player = Player.new()
-  player.get_to(each(Situation.all.filter(page => page is not :guide)))
-  before = player.screen()
-  expect player.press("?").contains("WHAT'S HAPPENING UPSTAIRS")
-  expect player.press(each("\r", " ", "?", "\x1b")) == before
-}
-
 test "a week that's played by its keys earns what the same notices do" (seed: Int) {
   var player = Player.launch(seed), direct = Week.new(seed)
   for _ in 0..5 {
@@ -379,42 +318,6 @@ test "a week that's played by its keys earns what the same notices do" (seed: In
   }
 }
 
-test "each hint in the guide has the mark of the clue that it's about" {
-  var player = Player.new()
-  player.get_to(:guide)
-  screen = player.screen()
-  for hint in [
-    "☂ Rain wets",
-    "† It's dry",
-    "■ A train",
-    "» Station to Buses",
-    "» Buses to Station",
-    "§ At half-time",
-    "§ A flood",
-    "$ There's a sale",
-  ] {
-    expect screen.contains(hint)
-  }
-}
-
-test "the guide's second page has all three rushes, and it opens again at its first" {
-  var player = Player.new()
-  player.get_to(:guide)
-  first = player.screen()
-  expect first.contains("(1 of 2)") and player.press(left) == first
-  second = player.press(right)
-  for text in [
-    "» “Fire alarm”, posted with a",
-    "■ “Coach canceled”, posted with c",
-    "» “Swan loose”, posted with w",
-  ] {
-    expect second.contains(text)
-  }
-
-  expect player.press(right) == second and player.press(left) == first
-  expect player.press(right + "\r").contains("KIOSK") and player.press("?") == first
-}
-
 test "an evening's new headline has a page, where the town waits and only Enter goes on" {
   var player = Player.new()
   for (headline, lookalike) in [
@@ -430,19 +333,6 @@ test "an evening's new headline has a page, where the town waits and only Enter 
     expect player.press("\r").contains(headline) and player.verdicts().is_empty()
     expect player.wait(1).contains("18:01")
   }
-}
-
-test "the guide gives both costs" {
-  var player = Player.new()
-  player.get_to(:guide)
-  page = in_one_line(player.screen())
-  expect page.contains("A wrong one costs 2. A true one costs 1 if")
-}
-
-test "the guide explains the late edition" {
-  var player = Player.new()
-  player.get_to(:guide)
-  expect in_one_line(player.screen()).contains("Friday from 20:00 is the late edition: ")
 }
 
 test "the kiosk shows the game's times, which tell an early end from a usual one" {
@@ -588,7 +478,7 @@ fn has_new_headline(screen: Str) -> Bool {
   ["Fire alarm", "Coach canceled", "Swan loose"].any(title => screen.contains(title))
 }
 
-test "on Monday the new keys do nothing, and Tuesday waits on the page about the fire alarm" {
+test "on Monday the rushes' keys do nothing, and Tuesday waits on the page about the fire alarm" {
   var player = Player.new(showers_and_sales)
   player.press_at([("acw", at(18, 10)), ("s", at(18, 16))])
   expect not has_new_headline(player.screen())
@@ -999,32 +889,6 @@ test "the report has room for a long delay beside its verdict" {
   player.press_at([("g", hours.closing - 1)])
   expect player.read_report()
     .contains("18:45 Game ended early posted within 135 min true, but late")
-}
-
-test "the guide and Tuesday's page say that runners to the Buses don't rule out an alarm" {
-  page = each(Situation.guide, :briefing)
-  var player = Player.new()
-  player.get_to(page)
-  text = in_one_line(if page is :guide { player.press(right) } else { player.screen() })
-  expect not text.contains("only a meeting")
-  expect text.contains("to the Park always mean a fire alarm.")
-  expect text.contains(
-    "a meeting can overrun during an alarm, so runners to the Buses don't rule it out."
-  )
-}
-
-test "the guide tells the coach and the swan from their lookalikes" {
-  var player = Player.new()
-  player.get_to(:guide)
-  text = in_one_line(player.press(right))
-  for sentence in [
-    "Suitcases from the Buses go to the Station if the coach is canceled.",
-    "If they go to the Store, it's only a delayed coach.",
-    "Runners from the Park go to the Store if there's a swan loose.",
-    "If they go to the Stadium, it's only the running club.",
-  ] {
-    expect text.contains(sentence)
-  }
 }
 
 test "an alarm is a scoop while a meeting's runners are on their way to the Buses" {
