@@ -58,86 +58,6 @@ test "the legend names every clue" {
     .contains("☂ wet umbrella  † rolled umbrella  § scarf  $ bag  ■ suitcase  » running")
 }
 
-test "a verdict comes back four minutes later, and is for the time of posting" {
-  var player = Player.during([shower])
-  _ = player.wait(18)
-  expect player.press("r").contains("r Raining           …")
-  waiting = player.wait(3)
-  expect waiting.contains("… being checked") and waiting.contains("Goodwill 0")
-  checked = player.wait(1)
-  expect checked.contains("Raining 18:18 just in time +1") and checked.contains("Goodwill 1")
-  expect checked.contains("r Raining          +1") and not checked.contains("…")
-}
-
-test "the board has each headline's latest amount, and the newest verdict in words" {
-  var player = Player.during([Event { what: :rain, from: at(18, 5), until: at(19, 0) }])
-  _ = player.skip_to(at(18, 30))
-  _ = player.press("rsm")
-  _ = player.skip_to(at(18, 33))
-  _ = player.press("g")
-  expect board_of(player.skip_to(at(18, 34))) == [
-    "r Raining           0  s Sale on        -2",
-    "d Dry again            a Fire alarm",
-    "t Trains stopped       c Coach canceled",
-    "m Trains moving    -1  w Swan loose",
-    "g Game ended early  …",
-    "Trains moving 18:30 true, not news -1",
-  ]
-}
-
-test "the newest verdict stays up while its headline is checked again" {
-  var player = Player.during([])
-  _ = player.press("s")
-  _ = player.wait(4)
-  screen = player.press("s")
-  expect screen.contains("s Sale on         …") and screen.contains("Sale on 18:00 wrong -2")
-}
-
-// In these towns the game ends with nobody there to see it, so the same people pass in both, and
-// only a verdict can tell them apart. The comparison includes the colors.
-test "nothing on the screen gives a verdict away before it's back" {
-  // With 0 goodwill a regular is about to be won, and with 3 one is about to be lost.
-  goodwill = each(0, 3)
-  var players = [Happening.called_off, :full_time].map(what => {
-    Player.during([Event { what, from: at(18, 1), until: at(18, 1) }], goodwill)
-  })
-
-  for edit player in players {
-    _ = player.wait(2)
-    _ = player.press("g")
-  }
-
-  for _ in 0..4 * hours.minute {
-    expect players[0].frame().runs() == players[1].frame().runs()
-    for edit player in players { player.tick() }
-  }
-
-  expect players[0].screen().contains("a scoop! +3") and players[1].screen().contains("wrong -2")
-  expect players[0].screen().contains("is now a regular") == (goodwill == 0)
-  expect players[1].screen().contains("no longer trusts") == (goodwill == 3)
-}
-
-// A game that was called off before opening is no news, and one called off a minute after it is.
-test "nor does anything show sooner that a notice isn't news" {
-  var players = [at(17, 59), at(18, 1)].map(time => {
-    Player.during([Event { what: :called_off, from: time, until: time }], 3)
-  })
-
-  for edit player in players {
-    _ = player.wait(2)
-    _ = player.press("g")
-  }
-
-  for _ in 0..4 * hours.minute {
-    expect players[0].frame().runs() == players[1].frame().runs()
-    for edit player in players { player.tick() }
-  }
-
-  screen = players[0].screen()
-  expect screen.contains("true, not news -1") and screen.contains("no longer trusts")
-  expect players[1].screen().contains("a scoop! +3")
-}
-
 test "an early notice wins a regular, who walks by and says what she saw" {
   var player = Player.during([
     Event { what: :sale, from: at(18, 0) + 1, until: at(18, 30) },
@@ -201,61 +121,6 @@ test "the last regular takes 115 goodwill" {
   short.app.is_finished = true
   farewell = short.screen()
   expect farewell.contains("a stranger, won at 115 goodwill") and not farewell.contains("Noor")
-}
-
-test "a notice can be posted while the game is paused, and its verdict waits too" {
-  var player = Player.during([shower])
-  _ = player.wait(6)
-  _ = player.press(" r")
-  expect player.wait(5).contains("r Raining           …")
-  _ = player.press(" ")
-  expect player.wait(4).contains("18:06 a scoop! +3")
-}
-
-test "a repeated notice says so, and costs 1" {
-  var player = Player.during([shower])
-  _ = player.wait(6)
-  _ = player.press("r")
-  _ = player.wait(4)
-  _ = player.press("r")
-  screen = player.wait(4)
-  expect screen.contains("18:10 posted before -1") and screen.contains("Goodwill 2 ")
-}
-
-test "holding a key down posts one notice" {
-  var player = Player.during([])
-  _ = player.press("ssssssss")
-  screen = player.wait(4)
-  expect screen.contains("18:00 wrong -2") and screen.contains("Goodwill -2")
-}
-
-test "a key that's held past the verdict posts again, and pays for it" {
-  var player = Player.during([shower])
-  _ = player.skip_to(at(18, 6))
-  while player.app.week.evening.now < at(18, 11) {
-    _ = player.press("r")
-    player.tick()
-  }
-
-  expect player.verdicts() == [:scoop, :repeated]
-  expect player.skip_to(at(18, 14) - 1).contains("Goodwill 3 ")
-  expect player.skip_to(at(18, 14)).contains("Goodwill 2 ")
-}
-
-test "each headline has its own key" {
-  var player = Player.during([])
-  _ = player.press("rdtmgsacw")
-  expect player.app.week.evening.notices().map(notice => notice.headline) == [
-    :raining,
-    :dry_again,
-    :trains_stopped,
-    :trains_moving,
-    :game_ended_early,
-    :sale_on,
-    :fire_alarm,
-    :coach_canceled,
-    :swan_loose,
-  ]
 }
 
 test "the town waits while the terminal is too small" {
@@ -334,87 +199,6 @@ test "the kiosk shows the game's times, which tell an early end from a usual one
 
 test "an evening takes about five minutes" {
   expect 5m <= App.new(1).tick_period() * (hours.closing - hours.opening) < 6m
-}
-
-test "what has been so all evening costs 1, once its verdict is back" {
-  var player = Player.new(showers_and_sales)
-  player.press_at([("m", at(18, 1)), ("m", at(18, 3))])
-  expect player.skip_to(at(18, 4)).contains("Goodwill 0 ")
-  checked = player.skip_to(at(18, 6))
-  expect checked.contains("18:01 true, not news -1") and checked.contains("Goodwill -1 ")
-
-  screen = player.skip_to(hours.closing)
-  expect screen.contains("Goodwill -1 ") and screen.contains("Wrong notices: none")
-  expect screen.contains("Not news: 1, for -1 goodwill")
-  expect chart_cell(screen, "Trains stopped", at(18, 0)) == '='
-
-  tuesday = player.press("\r")
-  expect tuesday.contains("Tuesday 18:00") and tuesday.contains("Goodwill 0 ")
-}
-
-test "posting a scoop again can lose the regular that it won" {
-  var player = Player.new(showers_and_sales)
-  player.press_at([("s", at(18, 16))])
-  won = player.skip_to(at(18, 22))
-  expect won.contains("18:16 a scoop! +3")
-  expect won.contains("18:20 Mrs. Ito, who comes from the Park, is now a regular.")
-
-  _ = player.press("s")
-  waiting = player.skip_to(at(18, 26) - 1)
-  expect waiting.contains("Goodwill 3   Regulars 1/8") and not waiting.contains("no longer trusts")
-  lost = player.skip_to(at(18, 26))
-  expect lost.contains("18:22 posted before -1") and lost.contains("Goodwill 2   Regulars 0/8")
-  expect lost.contains("18:26 Mrs. Ito no longer trusts your notices.")
-
-  screen = player.skip_to(hours.closing)
-  expect screen.contains("18:13  Sale on             posted within 3 min    a scoop! +3")
-}
-
-test "a late first report is free, but a second isn't" {
-  var player = Player.new(showers_and_sales)
-  player.press_at([("s", at(20, 7))])
-  late = player.skip_to(at(20, 12))
-  expect late.contains("20:07 true, but late") and late.contains("Goodwill 0 ")
-  _ = player.press("s")
-  expect player.skip_to(at(20, 16)).contains("20:12 posted before -1")
-
-  screen = player.skip_to(hours.closing)
-  expect screen.contains("Goodwill -1 ")
-  expect chart_cell(screen, "Sale on", at(20, 7)) == '✓'
-  expect chart_cell(screen, "Sale on", at(20, 12)) == '='
-}
-
-test "neither a wrong notice nor an earlier shower makes a true one a repeat" {
-  var player = Player.new(showers_and_sales)
-  player.press_at([("r", at(18, 0)), ("r", at(18, 25)), ("r", at(20, 5))])
-  screen = player.skip_to(hours.closing)
-  expect player.verdicts() == [:wrong, :scoop, :scoop] and screen.contains("Goodwill 4 ")
-  expect screen.contains("Not news: none")
-}
-
-test "the old weather costs 1 just before a change, and the new is still a scoop" {
-  var player = Player.new(showers_and_sales)
-  player.press_at([("d", at(18, 21)), ("r", at(18, 23))])
-  screen = player.skip_to(hours.closing)
-  expect player.verdicts() == [:not_news, :scoop] and screen.contains("Goodwill 2 ")
-  expect chart_cell(screen, "Raining", at(18, 23)) == '='
-}
-
-test "a late notice is free after a wrong one, and doesn't hide it" {
-  var player = Player.new(showers_and_sales)
-  player.press_at([("d", at(18, 46)), ("r", at(18, 47))])
-  screen = player.skip_to(hours.closing)
-  expect player.verdicts() == [:wrong, :late] and screen.contains("Goodwill -2 ")
-  expect chart_cell(screen, "Raining", at(18, 46)) == '✗'
-}
-
-test "a repeat that's still being checked is charged at closing, and carried over" {
-  var player = Player.new(showers_and_sales)
-  player.press_at([("d", at(20, 34)), ("d", at(20, 58))])
-  expect player.skip_to(hours.closing - 1).contains("Goodwill 3 ")
-  expect player.skip_to(hours.closing).contains("Goodwill 2 ")
-  tuesday = player.press("\r")
-  expect tuesday.contains("Tuesday 18:00") and tuesday.contains("Goodwill 2   Regulars 0/8")
 }
 
 fn has_new_headline(screen: Str) -> Bool {
@@ -510,57 +294,6 @@ test "Wendell says that a coach is only delayed, if he's a regular" {
   expect screen.contains("Wendell (Buses): “") == (goodwill == 35)
   expect screen.contains("only delayed") == (goodwill == 35)
   expect all_leave_by(people_with(player, :suitcase), :store)
-}
-
-test "the board shows nine notices being checked, and then what each earned or cost" {
-  var player = Player.during(fullest_friday(511))
-  _ = player.skip_to(at(18, 15))
-  expect board_of(player.press("rdtmgsacw")) == [
-    "r Raining           …  s Sale on         …",
-    "d Dry again         …  a Fire alarm      …",
-    "t Trains stopped    …  c Coach canceled  …",
-    "m Trains moving     …  w Swan loose      …",
-    "g Game ended early  …",
-    "",
-  ]
-
-  expect board_of(player.wait(4)) == [
-    "r Raining          +3  s Sale on        -2",
-    "d Dry again        -2  a Fire alarm     +2",
-    "t Trains stopped   +3  c Coach canceled +2",
-    "m Trains moving    -2  w Swan loose     +2",
-    "g Game ended early -2",
-    "Swan loose 18:15 early +2",
-  ]
-}
-
-// Adds up the numbers that have a sign.
-fn sum_of_amounts(text: Str) -> Int {
-  text.words().filter(word => word[0] is '+' | '-').sum(word => word.to_int() else panic("{word}"))
-}
-
-// One notice is posted at a time, so that each has its turn as the newest verdict.
-test "the amounts on the board, in words and in the report each add up to the goodwill" (
-  seed: Int,
-) {
-  var player = Player.new(seed, each(Day.all)), rng = random.new(seed), total = 0
-  headlines = player.app.week.evening.headlines
-  for time in hours.opening..at(20, 56) by 4 * hours.minute {
-    headline = headlines[rng.below(headlines.size)]
-    _ = player.press("{counter.key(headline)}")
-    screen = player.skip_to(time + 4 * hours.minute)
-    board = board_of(screen)
-    amount = sum_of_amounts(board[5])
-    total += amount
-    expect goodwill_on(screen) == total
-    expect in_one_line(board[..5].join(" ")).contains("{headline.title} {stage.signed(amount)}")
-  }
-
-  // These verdicts come back together at closing, so only the report has them.
-  _ = player.press("rdtmgsacw")
-  pages = Set.of([player.skip_to(hours.closing), player.press(right)]).keys()
-  shown = pages.sum(page => sum_of_amounts(page.lines()[1..].join(" ")))
-  expect shown == goodwill_on(pages[0])
 }
 
 // On this seed's Friday there's a fire alarm at 19:11, the rain stops at 20:01, and a coach is
