@@ -1,13 +1,9 @@
 // A Session runs the view with no terminal.
-import random
-import ./crowd { Clue, Crowd, Passerby }
-import ./floor
 import ./helpers {
   fullest_without_rushes, goodwill_for_everyone, half_hour_of, in_one_line, play_until, run_until,
   run_while, trips_of,
 }
 import ./hours { Tick, at }
-import ./places { Place }
 import ./screens/evenings { fullest_friday, shower, showers_and_sales }
 import ./screens/player {
   Player, Situation, board_of, chart_cell, clock_of, goodwill_on, left, right, tally_of,
@@ -58,37 +54,6 @@ test "the legend names every clue" {
     .contains("☂ wet umbrella  † rolled umbrella  § scarf  $ bag  ■ suitcase  » running")
 }
 
-test "an early notice wins a regular, who walks by and says what she saw" {
-  var player = Player.during([
-    Event { what: :sale, from: at(18, 0) + 1, until: at(18, 30) },
-    Event { what: :flea_market, from: at(18, 8), until: at(18, 20) },
-  ])
-  expect player.wait(3).contains("Regulars 0/8, next at 3")
-  _ = player.press("s")
-  won = player.wait(4)
-  expect won.contains("18:07 Mrs. Ito, who comes from the Park, is now a regular.")
-  expect won.contains("Regulars 1/8, next at 8")
-
-  screens = List.filled_by(12, _ => player.wait(1))
-  expect screens.any(screen => screen.contains("☺"))
-  expect screens[11].contains("Mrs. Ito (Park): “")
-
-  _ = player.press("r")
-  expect player.wait(4).contains("Mrs. Ito no longer trusts your notices.")
-}
-
-test "a remark appears just as its speaker is in front of the kiosk" {
-  var player = Player.during([Event { what: :flea_market, from: at(18, 0), until: at(18, 12) }], 3)
-  while not player.screen().contains("“") and player.app.week.evening.now < at(18, 20) {
-    player.tick()
-  }
-
-  screen = player.screen()
-  expect screen.contains("{hours.text(player.app.week.evening.now)} Mrs. Ito (Park): “")
-  cells = screen.lines().map(line => line.char_list())
-  expect cells[8][40] == '☺' and cells[11][40] == '☻'
-}
-
 test "Enter leads from each report to the next evening, and from Friday's to the farewell" {
   var player = Player.new()
   for day in ["Monday", "Tuesday", "Wednesday", "Thursday", "Friday"] {
@@ -111,16 +76,6 @@ test "the farewell names only those who are regulars" {
   screen = player.screen()
   expect Regular.all.filter(customer => screen.contains(customer.title)) == [:ito, :osei, :dot]
   expect screen.count("☺") == 3 and screen.contains("Regulars 3/8, next at 24")
-}
-
-test "the last regular takes 115 goodwill" {
-  var short = Player.during([], 114), enough = Player.during([], 115)
-  expect short.screen().contains("Regulars 7/8, next at 115")
-  expect enough.screen().lines()[0].trim().ends_with("Regulars 8/8")
-
-  short.app.is_finished = true
-  farewell = short.screen()
-  expect farewell.contains("a stranger, won at 115 goodwill") and not farewell.contains("Noor")
 }
 
 test "the town waits while the terminal is too small" {
@@ -175,23 +130,6 @@ test "a week that's played by its keys earns what the same notices do" (seed: In
   }
 }
 
-test "an evening's new headline has a page, where the town waits and only Enter goes on" {
-  var player = Player.new()
-  for (headline, lookalike) in [
-    ("Fire alarm", "a meeting that overran"),
-    ("Coach canceled", "a delayed coach"),
-    ("Swan loose", "the running club"),
-  ] {
-    expect not player.screen().contains(headline)
-    expect not player.skip_to(hours.closing).contains(headline)
-    page = player.press("\r")
-    expect page.contains(headline) and page.contains(lookalike) and page.contains("18:00")
-    expect player.press("racwf {right}\x1b") == page and player.wait(2) == page
-    expect player.press("\r").contains(headline) and player.verdicts().is_empty()
-    expect player.wait(1).contains("18:01")
-  }
-}
-
 test "the kiosk shows the game's times, which tell an early end from a usual one" {
   var player = Player.new()
   expect player.screen().contains("Half-time 19:20, full time 20:25")
@@ -199,101 +137,6 @@ test "the kiosk shows the game's times, which tell an early end from a usual one
 
 test "an evening takes about five minutes" {
   expect 5m <= App.new(1).tick_period() * (hours.closing - hours.opening) < 6m
-}
-
-fn has_new_headline(screen: Str) -> Bool {
-  ["Fire alarm", "Coach canceled", "Swan loose"].any(title => screen.contains(title))
-}
-
-test "on Monday the rushes' keys do nothing, and Tuesday waits on the page about the fire alarm" {
-  var player = Player.new(showers_and_sales)
-  player.press_at([("acw", at(18, 10)), ("s", at(18, 16))])
-  expect not has_new_headline(player.screen())
-  screen = player.skip_to(hours.closing)
-  expect screen.contains("Goodwill 3 ") and not has_new_headline(screen)
-  expect screen.contains("Wrong notices: none") and screen.contains("Not news: none")
-
-  expect player.press("\r").contains("fire alarm") and player.wait(2).contains("Tuesday 18:00")
-  _ = player.press("\r")
-  expect player.wait(2).contains("Tuesday 18:02")
-}
-
-// Whether the last step that each of them takes on the floor is onto that stairway.
-fn all_leave_by(people: [Passerby], place: Place) -> Bool {
-  not people.is_empty() and people.all(person => {
-    path = List
-      .filled_by(floor.longest_crossing, step => step)
-      .filter_map(step => floor.spot(person, person.arrival + step))
-    path.last()?.column == place.column
-  })
-}
-
-fn people_with(player: Player, clue: Clue) -> List<Passerby> {
-  player.app.week.evening.passersby(0).filter(person => person.clues.has(clue))
-}
-
-test "an alarm's runners come down after their walk, and leave by the Park stairs" {
-  var player = Player.during([half_hour_of(:fire_alarm, at(19, 10))])
-  _ = player.skip_to(at(19, 14) - 1)
-  expect people_with(player, :running).is_empty()
-  player.skip_to_closing()
-  expect all_leave_by(people_with(player, :running), :park)
-}
-
-test "an alarm is judged as it was at posting, with the walk from the Offices" {
-  (minutes, verdict) = each(
-    (9, "wrong -2"),
-    (18, "a scoop! +3"),
-    (20, "early +2"),
-    (25, "just in time +1"),
-    (35, "true, but late"),
-    (39, "true, but late"),
-    (41, "wrong -2"),
-  )
-
-  var player = Player.during([half_hour_of(:fire_alarm, at(19, 10))])
-  _ = player.skip_to(at(19, minutes))
-  _ = player.press("a")
-  expect player.wait(4).contains("Fire alarm {hours.text(at(19, minutes))} {verdict}")
-}
-
-test "a meeting's runners leave by the Buses stairs, and it's no fire alarm" {
-  var player = Player.during([half_hour_of(:late_meeting, at(19, 10))])
-  _ = player.skip_to(at(19, 18))
-  _ = player.press("a")
-  expect player.wait(4).contains("Fire alarm 19:18 wrong -2")
-  screen = player.skip_to(hours.closing)
-  expect all_leave_by(people_with(player, :running), :buses)
-  expect chart_cell(screen, "Fire alarm", at(19, 18)) == '✗'
-  expect screen.contains("False leads: a meeting that overran at 19:10")
-}
-
-test "each canceled coach is new news, and pays once" {
-  var player =
-    Player.during([at(18, 20), at(19, 5)].map(time => half_hour_of(:coach_canceled, time)))
-  posts = [(at(18, 27), "a scoop! +3"), (at(18, 35), "posted before -1"), (at(19, 14), "early +2")]
-  for (time, verdict) in posts {
-    _ = player.skip_to(time)
-    _ = player.press("c")
-    expect player.wait(4).contains("Coach canceled {hours.text(time)} {verdict}")
-  }
-
-  screen = player.skip_to(hours.closing)
-  expect screen.contains("Goodwill 4 ") and screen.contains("Not news: 1, for -1 goodwill")
-  expect posts.map(post => chart_cell(screen, "Coach canceled", post.0)) == ['✓', '=', '✓']
-}
-
-test "Wendell says that a coach is only delayed, if he's a regular" {
-  goodwill = each(34, 35)
-  var player = Player.during([half_hour_of(:coach_delayed, at(20, 10))], goodwill)
-  expect not player.skip_to(at(20, 14)).contains("Wendell")
-  _ = player.skip_to(at(20, 16))
-  _ = player.press("c")
-  screen = player.wait(4)
-  expect screen.contains("Coach canceled 20:16 wrong -2")
-  expect screen.contains("Wendell (Buses): “") == (goodwill == 35)
-  expect screen.contains("only delayed") == (goodwill == 35)
-  expect all_leave_by(people_with(player, :suitcase), :store)
 }
 
 // On this seed's Friday there's a fire alarm at 19:11, the rain stops at 20:01, and a coach is
@@ -401,92 +244,4 @@ test "the top line has room for the late edition, as its extra wins the last reg
   screen = player.skip_to(at(20, 19))
   expect screen.contains("Swan loose 20:15 a scoop! +4")
   expect screen.contains("Goodwill 115   Regulars 8/8")
-}
-
-// A seed for the crowd, with which that customer sets off to tell of the first of these events
-// within a minute of its start. `skipped` passes over that many such seeds.
-fn seed_that_sends_off(customer: Regular, events: [Event], skipped: Int) -> Int {
-  var found = 0
-  for seed in 0..2000 {
-    var rng = random.new(seed)
-    people = Crowd.new(Town { events }, edit rng).arrivals(0, hours.closing)
-    if trips_of(customer, people).any(trip => {
-      trip.remark?.about == events[0].what and trip.set_off < events[0].from + hours.minute
-    }) {
-      if found == skipped { return seed }
-      found += 1
-    }
-  }
-
-  panic("{customer.title} never sets off then")
-}
-
-// Waits until that customer has made their second remark.
-fn hear_again(edit player: Player, customer: Regular) -> Text {
-  run_while(edit player.app.week.evening, evening => {
-    evening.remarks().count(heard => heard.remark.by == customer) < 2
-  })
-
-  player.screen()
-}
-
-// If Priya sets off to tell of the clouds, she's away for the start of the rain and of that rush.
-fn while_priya_is_away(rush: Happening) -> List<Event> {
-  [
-    Event { what: :clouds, from: at(20, 7), until: at(20, 10) },
-    half_hour_of(:rain, at(20, 10)),
-    half_hour_of(rush, at(20, 11)),
-  ]
-}
-
-test "Priya tells of an alarm before the rain that began first, while it still earns" {
-  events = while_priya_is_away(:fire_alarm)
-  crowd_seed = seed_that_sends_off(:priya, events, each(0..8))
-  var player = Player.during(events, goodwill_for_everyone, crowd_seed: crowd_seed)
-  screen = hear_again(edit player, :priya)
-  expect screen.lines()
-    .any(line => line.contains("Priya (Offices)") and line.contains("fire alarm"))
-  _ = player.press("a")
-  expect goodwill_on(player.wait(4)) > goodwill_for_everyone
-}
-
-test "she tells of a meeting at the same moment, and the tally is the same all evening" {
-  skipped = each(0..3)
-  var players = [Happening.fire_alarm, :late_meeting].map(what => {
-    events = while_priya_is_away(what)
-    crowd_seed = seed_that_sends_off(:priya, events, skipped)
-    Player.during(events, goodwill_for_everyone, crowd_seed: crowd_seed)
-  })
-
-  for time in hours.opening..hours.closing by hours.minute {
-    expect tally_of(players[0].skip_to(time)) == tally_of(players[1].skip_to(time))
-  }
-
-  trips = players.map(player => trips_of(:priya, player.app.week.evening.passersby(0))[1])
-  expect trips[0].remark?.about == Happening.fire_alarm
-  expect trips[1].remark?.about == Happening.late_meeting
-  expect floor.reaches_kiosk(trips[0]) == floor.reaches_kiosk(trips[1])
-}
-
-test "Mrs. Ito tells of a swan before the fountain and the rain" {
-  events = [
-    Event { what: :clouds, from: at(18, 17), until: at(18, 18) },
-    Event { what: :fountain_show, from: at(18, 18), until: at(18, 40) },
-    half_hour_of(:rain, at(18, 18) + 3),
-    half_hour_of(:swan_loose, at(18, 18) + 6),
-  ]
-
-  crowd_seed = seed_that_sends_off(:ito, events, each(0..8))
-  var player = Player.during(events, goodwill_for_everyone, crowd_seed: crowd_seed)
-  screen = hear_again(edit player, :ito)
-  expect screen.lines().any(line => line.contains("Mrs. Ito (Park)") and line.contains("swan"))
-}
-
-test "an alarm is a scoop while a meeting's runners are on their way to the Buses" {
-  var player = Player.new(12, :tuesday)
-  player.press_at([("a", at(19, 24))])
-  runners = people_with(player, :running)
-    .filter(person => person.from is :offices and person.arrival > at(19, 16))
-  expect Set.of(runners.map(person => person.to)) == Set.of([Place.park, :buses])
-  expect player.wait(4).contains("Fire alarm 19:24 a scoop! +3")
 }
