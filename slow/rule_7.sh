@@ -14,7 +14,7 @@ test "in 2,000 weeks, the watcher wins every regular in at least 19 of 20" {
   expect weeks_with_every_regular(:watcher, 2000, first_seed: 0) >= 1900
 }
 
-test "in 2,000 weeks, a reader of the tally does so in under half, whatever they aim at" {
+test "in 2,000 weeks, the planner wins every regular in under half, whatever they aim at" {
   set_time_limit(30m)
   player = Player.tally_planner(each(0, 110, 115, 120, 1000))
   expect weeks_with_every_regular(player, 2000, first_seed: 0) < 1000

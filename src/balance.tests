@@ -324,7 +324,7 @@ test "over many weeks, the watcher wins every regular in at least 19 of 20" {
   expect weeks_with_every_regular(:watcher, 100) >= 95
 }
 
-test "a reader of the tally does so in under half, whether or not they gamble on rushes" {
+test "a reader of the tally wins every regular in under half of weeks, gambling on rushes or not" {
   set_time_limit(120s)
   expect weeks_with_every_regular(each(Player.tally_reader, :tally_gambler), 30) < 15
 }
@@ -336,7 +336,7 @@ test "the planner, who gambles only while behind, wins every regular in under ha
 
 // Their aim moves with whatever the last regular needs. The first never gambles, and the last
 // always.
-test "and that reader does no better by gambling more or less" {
+test "the planner wins every regular in under half of weeks, however much they gamble" {
   set_time_limit(120s)
   aim = goodwill_for_everyone + each(-1000, 0, 5, 1000)
   expect weeks_with_every_regular(:tally_planner(aim), 100) < 50
@@ -368,11 +368,11 @@ test "the safest guesses win two regulars at most" {
 }
 
 // A shower or a stoppage lasts 20 to 35 minutes, so after a rest of 34 its end is usually news.
-test "probing with verdicts wins nobody" {
+test "probing with verdicts wins nobody, with a rest of 34 minutes" {
   expect goodwill_after_a_week(:prober(34), each(200..208)) < 0
 }
 
-test "nor does probing with a shorter or a longer rest" {
+test "probing with verdicts wins nobody, with rests from 4 to 40 minutes" {
   expect goodwill_after_a_week(:prober(each(4, 20, 30, 40)), each(200..203)) < 0
 }
 
@@ -433,7 +433,7 @@ test "each piece of news reaches the concourse while it would still pay to post 
 // Searches found some thin weeks. A shower sends just two wet umbrellas from beyond the Park in
 // time in 3685 and 8066, and just one in 105484. In 64066 and 340734 a shower ends shortly before
 // closing. 11957 and 332132 have showers that are thin but for a rush or a regular.
-test "so does all the news of a real week" {
+test "all the news of a real week reaches the concourse in time, even in the thinnest weeks" {
   var week = Week.new(each(0, 1, 3685, 8066, 11957, 64066, 105484, 332132, 340734))
   for _ in Day.all {
     week.open_tomorrow()

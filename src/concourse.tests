@@ -198,7 +198,7 @@ fn expect_readable_names_until(edit evening: Evening, end: Int) {
   play_until(edit evening, end, 1, (edit so_far) => expect_readable_names(so_far))
 }
 
-test "nor is one at any moment of seed 0's week, with all eight regulars" {
+test "no name is broken at any moment of seed 0's week, with all eight regulars" {
   set_time_limit(120s)
   var evening = week.open_evening(0, each(Day.all), goodwill_for_everyone)
   expect_readable_names_until(edit evening, hours.closing)
@@ -220,7 +220,7 @@ test "however the regulars bunch up, each name is whole and by its owner, and hi
 }
 
 // One step apart on the north stairs, the second's face is just where the first's name would go.
-test "the same goes for two who come down one stairway together" {
+test "no name is broken when two regulars come down one stairway together" {
   var rng = random.new(each(0..40))
   town = Town { events: [Event { what: :stoppage, from: at(18, 0), until: at(18, 30) }] }
   var evening = Evening.new(town, edit rng, goodwill_for_everyone)

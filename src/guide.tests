@@ -21,7 +21,7 @@ test "none of the guide is cut off or written over" {
   expect Rush.all.all(rush => second.contains(explanation(rush)))
 }
 
-test "nor is the page about a new headline" {
+test "none of the page about a new headline is cut off or written over" {
   rush = each(Rush.all)
   page = words_of((edit frame) => draw_new_headline(edit frame, rush))
   expect page.contains(explanation(rush)) and page.contains(rush_advice)
