@@ -1,8 +1,9 @@
 // The notice board: its keys, and how and when it shows each verdict.
+import extra/tui { Style }
 import ../hours { at }
 import ../town { Event, Happening }
-import ./evenings { fullest_friday, shower }
-import ./player { Player, board_of }
+import ./evenings { fullest_friday, shower, showers_and_sales }
+import ./player { Player, board_of, style_of }
 
 test "each headline has its own key" {
   var player = Player.during([])
@@ -104,6 +105,18 @@ test "the newest verdict stays up while its headline is checked again" {
   _ = player.wait(4)
   screen = player.press("s")
   expect screen.contains("s Sale on         …") and screen.contains("Sale on 18:00 wrong -2")
+}
+
+test "a verdict is in reverse for its first two minutes, on the board and in words" {
+  var player = Player.new(showers_and_sales)
+  player.press_at([("s", at(18, 16))])
+  expect not player.skip_to(at(18, 20) - 1).contains("+3")
+  for time in at(18, 20)..=at(18, 22) {
+    expect board_of(player.skip_to(time))[0].ends_with("s Sale on        +3")
+    style = Style { color: :green, bold: true, reverse: time < at(18, 22) }
+    frame = player.frame()
+    expect style_of(frame, "+3") == style and style_of(frame, "a scoop! +3") == style
+  }
 }
 
 // In these towns the game ends with nobody there to see it, so the same people pass in both, and

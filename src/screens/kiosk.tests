@@ -2,8 +2,8 @@
 import ../app { App }
 import ../hours { at }
 import ../town { Event }
-import ./evenings { shower }
-import ./player { Player }
+import ./evenings { shower, showers_and_sales }
+import ./player { Player, tally_of }
 
 fn above_legend(screen: Str) -> Text { screen.lines()[..22].join("\n") }
 
@@ -31,6 +31,16 @@ test "the tally shows which stairway a clue came down, for ten minutes" {
   tally = player.wait(12).lines()[14..20].filter(line => line.contains("$")).map(line => copy line)
   expect tally.size == 1 and tally[0].starts_with(" Park")
   expect not above_legend(player.wait(11)).contains("$")
+}
+
+test "the first bag from a sale that starts at 18:13 reaches the tally at 18:16" {
+  var player = Player.new(showers_and_sales)
+  for time in hours.opening..at(18, 16) {
+    expect not tally_of(player.skip_to(time))[1].contains("$")
+  }
+
+  store = copy tally_of(player.skip_to(at(18, 17) - 1))[1]
+  expect store.starts_with(" Store") and store.contains("$")
 }
 
 test "the legend names every clue" {

@@ -2,7 +2,7 @@
 // This is the player that they share, and how they read each part of a screen.
 import random
 import extra/term_ui as ui
-import extra/tui { Frame }
+import extra/tui { Frame, Style }
 import ../app { App }
 import ../evening { Evening }
 import ../helpers { in_one_line, run_until }
@@ -118,6 +118,12 @@ pub fn Player.get_to(edit self, situation: Situation) {
 // Tonight's, including those that aren't back yet.
 pub fn Player.verdicts(self) -> List<Verdict> {
   @app.week.evening.notices().map(notice => notice.verdict)
+}
+
+// The style of the first place where the screen has that text, all in one style.
+pub fn style_of(frame: Frame, text: Str) -> Style {
+  runs = frame.runs().flat_map(row => row)
+  runs.first_where(run => run.text.contains(text))?.style else panic("no {text} in {frame.text()}")
 }
 
 // What the top line says to the left of the goodwill.

@@ -1,12 +1,14 @@
 // Winning regulars, and hearing what they have to say.
 import random
+import extra/tui { Style }
 import ../crowd { Crowd }
 import ../floor
 import ../helpers { goodwill_for_everyone, half_hour_of, run_while, trips_of }
 import ../hours { at }
 import ../regulars { Regular }
 import ../town { Event, Happening, Town }
-import ./player { Player, goodwill_on, tally_of }
+import ./evenings { showers_and_sales }
+import ./player { Player, goodwill_on, style_of, tally_of }
 
 // A seed for the crowd, with which that customer sets off to tell of the first of these events
 // within a minute of its start. `skipped` passes over that many such seeds.
@@ -44,6 +46,15 @@ fn while_priya_is_away(rush: Happening) -> List<Event> {
   ]
 }
 
+test "until there's any talk, its row says whether there's anyone to talk" {
+  var player = Player.new(showers_and_sales)
+  expect player.screen()
+    .contains("Nobody talks to a stranger. Be right, and be early, to win a regular.")
+  player.press_at([("s", at(18, 16))])
+  player.skip_to_closing()
+  expect player.press("\r\r").contains("Your regulars have had nothing to say yet.")
+}
+
 test "an early notice wins a regular, who walks by and says what she saw" {
   var player = Player.during([
     Event { what: :sale, from: at(18, 0) + 1, until: at(18, 30) },
@@ -61,6 +72,18 @@ test "an early notice wins a regular, who walks by and says what she saw" {
 
   _ = player.press("r")
   expect player.wait(4).contains("Mrs. Ito no longer trusts your notices.")
+}
+
+test "the line about a new regular is bold green for five minutes, and then plain" {
+  line = "Mrs. Ito, who comes from the Park, is now a regular."
+  var player = Player.new(showers_and_sales)
+  player.press_at([("s", at(18, 16))])
+  expect not player.skip_to(at(18, 20) - 1).contains(line)
+  for time in at(18, 20)..=at(18, 25) {
+    _ = player.skip_to(time)
+    expect style_of(player.frame(), line)
+      == if time < at(18, 25) { Style { color: :green, bold: true } } else { Style {} }
+  }
 }
 
 test "the last regular takes 115 goodwill" {

@@ -51,6 +51,14 @@ test "a Tuesday's report has all its news and false leads, and an alarm or a mee
   expect text.count("missed") + count_leads(text) == 10 + 3
 }
 
+// The sales are from 18:13:40 to 18:41:40, and from 19:42:45 to 20:16:40.
+test "a cell of the chart is shaded if its headline is true as the cell ends" {
+  var player = Player.new(showers_and_sales)
+  screen = player.skip_to(hours.closing)
+  bar = List.filled_by(60, cell => "{chart_cell(screen, "Sale on", at(18, 3 * cell))}").join("")
+  expect bar == "·".repeat(4) + "▒".repeat(9) + "·".repeat(21) + "▒".repeat(11) + "·".repeat(15)
+}
+
 test "the chart shows a wrong notice, though a true one followed it in the same cell" {
   var player = Player.new(showers_and_sales)
   player.press_at([("r", at(18, 0)), ("d", at(18, 1))])

@@ -2,8 +2,8 @@
 import ../helpers { play_until }
 import ../hours
 import ../regulars { Regular }
-import ../week { Week }
-import ./player { Player }
+import ../week { Day, Week }
+import ./player { Player, clock_of }
 
 test "Enter leads from each report to the next evening, and from Friday's to the farewell" {
   var player = Player.new()
@@ -19,6 +19,22 @@ test "Enter leads from each report to the next evening, and from Friday's to the
   last = player.press("\r")
   expect last.contains("People hurry past") and last.contains("--seed 1.")
   expect player.press("\rr ") == last
+}
+
+test "the report's last row says where Enter leads" {
+  (day, keys) = each((Day.monday, "enter open on Tuesday"), (:friday, "enter end the week"))
+  var player = Player.new(day: day)
+  report = player.skip_to(hours.closing)
+  expect report.lines()[23].contains(keys)
+}
+
+test "an evening opens at the usual speed, though the last one closed with the clock fast" {
+  var player = Player.new()
+  expect clock_of(player.press("f")) == "Monday 18:00 fast"
+  player.skip_to_closing()
+  tuesday = player.press("\r\r")
+  expect tuesday.contains("KIOSK") and clock_of(tuesday) == "Tuesday 18:00"
+  expect player.app.tick_period() == 150ms
 }
 
 test "a week that's played by its keys earns what the same notices do" (seed: Int) {
@@ -44,4 +60,20 @@ test "the farewell names only those who are regulars" {
   screen = player.screen()
   expect Regular.all.filter(customer => screen.contains(customer.title)) == [:ito, :osei, :dot]
   expect screen.count("☺") == 3 and screen.contains("Regulars 3/8, next at 24")
+}
+
+test "the farewell says what the street makes of the week's last goodwill" {
+  (amounts, line) = each<(List<Int>, Text)>(
+    ([2], "People hurry past. They'll find out for themselves."),
+    ([3, 14], "A face or two slows down at your board."),
+    ([15, 34], "The barber has started asking you about the weather."),
+    ([35, 62], "People read your board before they choose a stairway."),
+    ([63, 114], "The stationmaster comes down to ask you about his trains."),
+    ([115], "Nobody believes that you've never been upstairs."),
+  )
+
+  var player = Player.during([], each(amounts), :friday)
+  player.skip_to_closing()
+  farewell = player.press("\r")
+  expect farewell.lines()[5].trim() == line
 }
