@@ -19,6 +19,13 @@ test "q quits, and the terminal is put back" {
   expect Stdout.out.contains("KIOSK")
 }
 
+test "q quits at once from the guide that the game starts with" {
+  run_as_written()
+  Stdin.after(1s, "q")
+  expect main() == 0
+  expect Stdout.out.contains("UPSTAIRS") and not Stdout.out.contains("saved")
+}
+
 test "Ctrl-C isn't a success" {
   run_as_written()
   Stdin.after(1s, "\x03")
@@ -59,4 +66,10 @@ test "with no --seed, the week is chosen at random" {
   Random.below.answer_next(654321)
   play_a_week()
   expect Stdout.out.contains("654321.")
+}
+
+test "a seed that isn't a number is refused" {
+  Env.arguments = ["--seed", "x"]
+  expect main() == 2 and Stdout.out.is_empty()
+  expect Log.lines.any(line => line.contains("--seed has to be an integer"))
 }

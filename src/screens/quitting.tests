@@ -12,6 +12,14 @@ test "q asks before it throws a week away, and the town waits for the answer" {
   expect player.session.has_quit()
 }
 
+test "Escape closes the question, and the clock runs on" {
+  var player = Player.new()
+  _ = player.wait(1)
+  expect player.press("q").contains("won't be saved")
+  expect not player.press("\x1b").contains("won't be saved") and not player.session.has_quit()
+  expect player.wait(1).contains("Monday 18:02")
+}
+
 test "q asks first even when the terminal is too small" {
   var player = Player.new()
   _ = player.wait(1)

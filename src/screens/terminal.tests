@@ -12,6 +12,18 @@ test "the town waits while the terminal is too small" {
   expect player.screen().contains("18:00")
 }
 
+fn rows_of(screen: Str) -> List<Text> { screen.lines().map(line => copy line.trim_end()) }
+
+test "a larger terminal has the same screen in its middle, with any odd cell after it" {
+  (size, indent, top) = each(((120, 40), 20, 8), ((81, 25), 0, 0))
+  var player = Player.new()
+  usual = rows_of(player.screen())
+  player.session.resize(size)
+  rows = rows_of(player.screen())
+  expect rows[top..top + 24] == usual.map(row => copy (" ".repeat(indent) + row).trim_end())
+  expect rows[..top].all(row => row.is_empty()) and rows[top + 24..].all(row => row.is_empty())
+}
+
 test "a screen of any size can be drawn" (columns: u8, rows: u8) {
   var player = Player.new()
   player.session.resize((Int(columns), Int(rows)))
