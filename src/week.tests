@@ -1,3 +1,4 @@
+import crc
 import ./crowd { Passerby }
 import ./helpers { play_until, run_to_closing, run_until }
 import ./hours
@@ -58,6 +59,30 @@ test "a seed gives the same five evenings again, and the next seed gives five ot
     expect weeks[0].evening == weeks[1].evening and weeks[0].evening != weeks[2].evening
     for edit week in weeks { run_until(edit week.evening, hours.closing) }
   }
+}
+
+// A checksum of everything that happens in a seed's week, and of everyone who comes down.
+fn checksum_of(seed: Int) -> u32 {
+  var text = ""
+  for day in Day.all {
+    var evening = open_evening(seed, day, 0)
+    for event in run_to_closing(edit evening).events {
+      text.add("{event.what.title} {event.from} {event.until}\n")
+    }
+
+    for person in evening.passersby(0) {
+      text.add("{person.from} {person.to} {person.set_off} {person.arrival} {person.clues}\n")
+      if person.remark is some(remark) { text.add("{remark.by} {remark.text()}\n") }
+    }
+  }
+
+  crc.crc32(0, text)
+}
+
+// Players pass seeds on. Any random number that's drawn sooner, later or not at all changes these.
+test "a seed's week never changes, person for person" {
+  expect [0, 3, 41, 7283].map(seed => checksum_of(seed))
+    == [1361131762, 1075367911, 3928983885, 1613228627]
 }
 
 test "Tuesday, Wednesday and Thursday each bring a headline, and three rushes for it" (seed: Int) {
