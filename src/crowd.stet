@@ -164,7 +164,7 @@ fn rush_from(town: Town, event: Event, edit rng: Rng) -> List<Passerby> {
   rush = rushes.caused_by(event.what) else return []
   to = rushes.destination(rush, event.what == rush.news)
   var people = List<Passerby>()
-  for _ in 0..rng.between(8, 10) {
+  for _ in 0..rng.between(rushes.fewest_people, rushes.most_people) {
     time = event.from + rng.below(rushes.leaving_time)
     if event.is_on(time) {
       people.push(set_off(town, time, rush.from, to, [rush.clue], edit rng))

@@ -20,7 +20,7 @@ pub fn half_hour_of(what: Happening, from: Tick) -> Event {
 // A town with as much going on as on a Friday.
 pub fn busy_town(edit rng: Rng) -> Town {
   town = schedule.plan(edit rng, 7)
-  schedule.with_rushes(town, Rush.all, edit rng)
+  rushes.add_to(town, Rush.all, edit rng)
 }
 
 // The longest report that an evening without rushes can have: nine pieces of news, and seven of the

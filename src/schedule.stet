@@ -1,7 +1,6 @@
 // Decides what will happen upstairs in an evening. Nothing that the player does can change it.
 import random { Rng }
 import ./hours { Tick, at, minute }
-import ./rushes { Rush }
 import ./town { Event, Happening, Town }
 
 // The town is already busy when the kiosk opens.
@@ -46,20 +45,6 @@ pub fn plan(edit rng: Rng, red_herring_count: Int) -> Town {
   while events.size < goal {
     candidate = red_herring(edit rng)
     if is_possible(candidate, events) { events.push(candidate) }
-  }
-
-  Town { events: events.sorted_by(event => event.from) }
-}
-
-// Adds one of each of these rushes in each hour. A lookalike lasts as long as the news would have,
-// or a regular who came down late to tell of it would give the news away in the tally.
-pub fn with_rushes(town: Town, kinds: [Rush], edit rng: Rng) -> Town {
-  var events = town.events
-  for rush in kinds {
-    for hour in hours.opening..hours.closing by hours.hour {
-      from = hour + some_minutes(edit rng, 5, 25)
-      events.push(lasting(if rng.below(5) < 2 { rush.news } else { rush.lookalike }, from, 30))
-    }
   }
 
   Town { events: events.sorted_by(event => event.from) }

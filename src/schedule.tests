@@ -1,3 +1,5 @@
+import ./rushes { Rush }
+
 fn town_for(seed: Int) -> Town {
   var rng = random.new(seed)
   plan(edit rng, 6)
@@ -17,13 +19,9 @@ test "every evening has four stories, all within opening hours" (seed: Int) {
   expect stories.all(story => hours.opening < story.from < story.until < hours.closing)
 }
 
-fn with_every_rush(seed: Int) -> Town {
-  var rng = random.stream(seed, 1)
-  with_rushes(town_for(seed), Rush.all, edit rng)
-}
-
 test "the town never contradicts itself" (seed: Int) {
-  town = with_every_rush(seed)
+  var rng = random.stream(seed, 1)
+  town = rushes.add_to(town_for(seed), Rush.all, edit rng)
   for time in start..hours.closing {
     now = town.events.filter(event => event.is_on(time)).map(event => event.what)
     expect Set.of(now).size == now.size
@@ -99,39 +97,6 @@ test "what's due goes ahead, until something that has already happened stops it"
       all_of(town, obstacle).filter(event => obstacle is :called_off or fixture.from < event.until)
     for time in fixture.from..fixture.until {
       expect town.is_on(fixture.what, time) == obstacles.all(event => time < event.from)
-    }
-  }
-}
-
-fn rushes_of(town: Town, rush: Rush) -> List<Event> {
-  town.events.filter(event => event.what == rush.news or event.what == rush.lookalike)
-}
-
-test "each kind of rush starts from 5 to 25 past each hour, on top of all else" (seed: Int) {
-  town = with_every_rush(seed)
-  expect town.events.filter(event => rushes.caused_by(event.what) is none) == town_for(seed).events
-  events = rushes_of(town, each(Rush.all))
-  expect events.size == 3
-  for index, event in events {
-    expect at(18 + index, 5) <= event.from <= at(18 + index, 25)
-    expect event.until == event.from + 30 * minute
-  }
-}
-
-test "two rushes in five are news, whatever the others were" {
-  var evenings = List<List<Bool>>()
-  for seed in 0..2000 {
-    town = with_every_rush(seed)
-    evenings.push(Rush.all.flat_map(rush => {
-      rushes_of(town, rush).map(event => event.what == rush.news)
-    }))
-  }
-
-  for index in 0..9 {
-    news = evenings.filter(is_news => is_news[index])
-    expect 36 <= 100 * news.size / evenings.size < 44
-    for other in 0..index {
-      expect 34 <= 100 * news.count(is_news => is_news[other]) / news.size < 46
     }
   }
 }

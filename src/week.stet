@@ -39,7 +39,7 @@ pub fn open_evening(seed: Int, day: Day, goodwill: Int) -> Evening {
 
   // The rushes have a stream of their own, so that the rest of the evening doesn't depend on them.
   var rush_rng = random.stream(seed, Day.all.size + Int(day))
-  with_rushes = schedule.with_rushes(town, day.rushes(), edit rush_rng)
+  with_rushes = rushes.add_to(town, day.rushes(), edit rush_rng)
   Evening.new(with_rushes, edit rng, goodwill, day.headlines(), day.has_late_edition)
 }
 
