@@ -211,9 +211,15 @@ test "however the regulars bunch up, each name is whole and by its owner, and hi
 ) {
   set_time_limit(120s)
   var rng = random.new(seed)
-  events = [Happening.stoppage, :sale, :long_meeting, :half_time, :flea_market, :recall, :rain].map(
-    what => Event { what, from: at(18, rng.below(4)), until: at(18, 30) }
-  )
+  events = [
+    Happening.stoppage,
+    :sale,
+    :ordinary_meeting,
+    :half_time,
+    :flea_market,
+    :recall,
+    :rain,
+  ].map(what => Event { what, from: at(18, rng.below(4)), until: at(18, 30) })
   town = Town { events: events.sorted_by(event => event.from) }
   var evening = Evening.new(town, edit rng, goodwill_for_everyone)
   expect_readable_names_until(edit evening, at(18, 30))

@@ -72,7 +72,7 @@ test "an alarm and a meeting leave the same tally at every moment, whatever they
   alarm = Event { what: :fire_alarm, from: at(19, 10), until: at(19, 40) }
   before: List<Event> = each(
     [],
-    [Event { what: :long_meeting, from: at(19, 9), until: at(19, 13) }],
+    [Event { what: :ordinary_meeting, from: at(19, 9), until: at(19, 13) }],
     [Event { what: :rain, from: at(19, 5), until: at(19, 30) }],
   )
 

@@ -21,22 +21,22 @@ pub data Passerby {
 }
 
 // Why people leave a place, and how many do in an hour. With no `to`, they may be going anywhere.
-table Errand     | cause: Happening | from: Place | to: Place? | clues: [Clue]         | hourly: Int {
-  commute        | :train           | :station    | none       | [:suitcase]           | 150
-  connection     | :late_train      | :station    | :buses     | [:suitcase, :running] | 80
-  dash           | :late_train      | :station    | :buses     | [:running]            | 50
-  detour         | :stoppage        | :station    | :buses     | [:running]            | 90
-  backlog        | :first_train     | :station    | none       | [:suitcase]           | 120
-  return_to_rail | :recall          | :buses      | :station   | [:running]            | 110
-  transfer       | :late_bus        | :buses      | :station   | [:running]            | 100
-  late_home      | :long_meeting    | :offices    | :buses     | [:running]            | 130
-  to_the_game    | :fans_arrive     | :station    | :stadium   | [:scarf]              | 110
-  snack          | :half_time       | :stadium    | :store     | [:scarf]              | 80
-  given_up       | :rout            | :stadium    | :station   | [:scarf]              | 25
-  sent_home      | :called_off      | :stadium    | :station   | [:scarf]              | 150
-  after_the_game | :full_time       | :stadium    | :station   | [:scarf]              | 150
-  bargain        | :sale            | :store      | none       | [:bag]                | 80
-  bric_a_brac    | :flea_market     | :park       | none       | [:bag]                | 70
+table Errand     | cause: Happening  | from: Place | to: Place? | clues: [Clue]         | hourly: Int {
+  commute        | :train            | :station    | none       | [:suitcase]           | 150
+  connection     | :late_train       | :station    | :buses     | [:suitcase, :running] | 80
+  dash           | :late_train       | :station    | :buses     | [:running]            | 50
+  detour         | :stoppage         | :station    | :buses     | [:running]            | 90
+  backlog        | :first_train      | :station    | none       | [:suitcase]           | 120
+  return_to_rail | :recall           | :buses      | :station   | [:running]            | 110
+  transfer       | :late_bus         | :buses      | :station   | [:running]            | 100
+  late_home      | :ordinary_meeting | :offices    | :buses     | [:running]            | 130
+  to_the_game    | :fans_arrive      | :station    | :stadium   | [:scarf]              | 110
+  snack          | :half_time        | :stadium    | :store     | [:scarf]              | 80
+  given_up       | :rout             | :stadium    | :station   | [:scarf]              | 25
+  sent_home      | :called_off       | :stadium    | :station   | [:scarf]              | 150
+  after_the_game | :full_time        | :stadium    | :station   | [:scarf]              | 150
+  bargain        | :sale             | :store      | none       | [:bag]                | 80
+  bric_a_brac    | :flea_market      | :park       | none       | [:bag]                | 70
 }
 
 // How many people leave each place in an hour for no special reason.
@@ -64,8 +64,8 @@ spec fn could_cause(what: Happening, clue: Clue) -> Bool {
     :scarf => what is :fans_arrive | :half_time | :rout | :called_off | :full_time
     :bag => what is :sale | :flea_market
     :suitcase => what is :train | :late_train | :first_train | :coach_canceled | :coach_delayed
-    :running => what is :stoppage | :recall | :late_train | :late_bus | :long_meeting
-      or what is :fire_alarm | :late_meeting | :swan_loose | :running_club
+    :running => what is :stoppage | :recall | :late_train | :late_bus | :ordinary_meeting
+      or what is :fire_alarm | :meeting_rush | :swan_loose | :running_club
   }
 }
 
@@ -74,7 +74,7 @@ spec fn could_cause(what: Happening, clue: Clue) -> Bool {
 spec fn goes_with_reason(town: Town, time: Tick, from: Place, to: Place, clues: [Clue]) -> Bool {
   if from is :offices and clues.has(:running) {
     (to is :park and town.is_on(:fire_alarm, time))
-      or (to is :buses and (town.is_on(:late_meeting, time) or town.is_on(:long_meeting, time)))
+      or (to is :buses and (town.is_on(:meeting_rush, time) or town.is_on(:ordinary_meeting, time)))
   } else if from is :buses and clues.has(:suitcase) {
     (to is :station and town.is_on(:coach_canceled, time))
       or (to is :store and town.is_on(:coach_delayed, time))

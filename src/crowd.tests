@@ -77,14 +77,14 @@ table traces(what: Happening) -> (List<Place>, List<Clue>, Place?) {
   :late_train                        => ([:station], [:suitcase, :running], :buses)
   :stoppage                          => ([:station], [:running], :buses)
   :recall or :late_bus               => ([:buses], [:running], :station)
-  :long_meeting                      => ([:offices], [:running], :buses)
+  :ordinary_meeting                  => ([:offices], [:running], :buses)
   :fans_arrive                       => ([:station], [:scarf], :stadium)
   :half_time                         => ([:stadium], [:scarf], :store)
   :rout or :called_off or :full_time => ([:stadium], [:scarf], :station)
   :sale                              => ([:store], [:bag], none)
   :flea_market                       => ([:park], [:bag], none)
   :fire_alarm                        => ([:offices], [:running], :park)
-  :late_meeting                      => ([:offices], [:running], :buses)
+  :meeting_rush                      => ([:offices], [:running], :buses)
   :coach_canceled                    => ([:buses], [:suitcase], :station)
   :coach_delayed                     => ([:buses], [:suitcase], :store)
   :swan_loose                        => ([:park], [:running], :store)

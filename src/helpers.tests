@@ -33,7 +33,7 @@ pub fn fullest_without_rushes() -> List<Event> {
 
   for index in 0..7 {
     from = at(19, 30 + 4 * index)
-    events.push(Event { what: :long_meeting, from, until: from + 4 * minute })
+    events.push(Event { what: :ordinary_meeting, from, until: from + 4 * minute })
   }
 
   events

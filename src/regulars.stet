@@ -42,7 +42,7 @@ table wordings(what: Happening) -> [Str; wording_count]? {
   :first_train           => ["A train! They're running again.", "The line's open. First one just pulled in."]
   :recall                => ["They say the trains are back on.", "Trains are going again. The queue bolted."]
   :late_bus              => ["Bus came in late, and off they ran.", "A late bus just got in. What a rush!"]
-  :long_meeting          => ["A meeting overran. Watch them sprint.", "The boss kept the whole floor late."]
+  :ordinary_meeting      => ["A meeting overran. Watch them sprint.", "The boss kept the whole floor late."]
   :half_time             => ["Half-time. They're only after pies.", "It's the interval. They'll be wanting tea."]
   :rout                  => ["Four-nil down, but they're still playing.", "A few have given up. The game goes on."]
   :called_off            => ["That's it, the game's been called off!", "The referee's sent everyone home early."]
@@ -50,7 +50,7 @@ table wordings(what: Happening) -> [Str; wording_count]? {
   :sale                  => ["Half price on everything at the store!", "There's a sale on. Bring your elbows."]
   :flea_market           => ["Flea market in the park. Lovely junk.", "The stalls in the park are doing well."]
   :fire_alarm            => ["The fire alarm's going. Everybody out!", "It's a fire alarm. My ears are ringing."]
-  :late_meeting          => ["No alarm, just a meeting that overran.", "A meeting ran over. There's no fire."]
+  :meeting_rush          => ["No alarm, just a meeting that overran.", "A meeting ran over. There's no fire."]
   :coach_canceled        => ["The coach is canceled. It's rail or nothing.", "They've canceled the coach, if you please."]
   :coach_delayed         => ["The coach is only delayed. It'll come.", "It's only delayed, that coach. Time to shop."]
   :swan_loose            => ["There's a swan loose, and it's furious!", "A swan's loose. It went for my ankles."]

@@ -18,7 +18,7 @@ table telltales(what: Happening) -> List<Text> {
   :first_train           => ["running again", "line's open"]
   :recall                => ["trains are back on", "trains are going again"]
   :late_bus              => ["bus came in late", "late bus"]
-  :long_meeting          => ["meeting overran", "boss kept"]
+  :ordinary_meeting      => ["meeting overran", "boss kept"]
   :half_time             => ["half-time", "interval"]
   :rout                  => ["still playing", "game goes on"]
   :called_off            => ["called off", "home early"]
@@ -26,7 +26,7 @@ table telltales(what: Happening) -> List<Text> {
   :sale                  => ["half price", "a sale"]
   :flea_market           => ["flea market", "stalls"]
   :fire_alarm            => ["fire alarm"]
-  :late_meeting          => ["meeting that overran", "meeting ran over"]
+  :meeting_rush          => ["meeting that overran", "meeting ran over"]
   :coach_canceled        => ["coach is canceled", "canceled the coach"]
   :coach_delayed         => ["only delayed"]
   :swan_loose            => ["swan loose", "swan's loose"]
@@ -88,7 +88,7 @@ test "nobody puts the bags down to the flea market, when there's a sale too" {
 // The happenings in each group leave the same clue.
 const lookalikes: List<List<Happening>> = [
   [:rain, :fountain_show],
-  [:stoppage, :recall, :late_train, :late_bus, :long_meeting, :fire_alarm, :late_meeting],
+  [:stoppage, :recall, :late_train, :late_bus, :ordinary_meeting, :fire_alarm, :meeting_rush],
   [:coach_canceled, :coach_delayed],
   [:swan_loose, :running_club],
   [:fans_arrive, :half_time, :rout, :called_off, :full_time],

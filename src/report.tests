@@ -57,10 +57,10 @@ test "each false lead is called what it was" {
     (:fountain_show, "the fountain show"),
     (:late_train, "a late train"),
     (:late_bus, "a late bus"),
-    (:long_meeting, "a meeting that overran"),
+    (:ordinary_meeting, "a meeting that overran"),
     (:rout, "fans giving up"),
     (:flea_market, "the flea market"),
-    (:late_meeting, "a meeting that overran"),
+    (:meeting_rush, "a meeting that overran"),
     (:coach_delayed, "a delayed coach"),
     (:running_club, "the running club"),
   )

@@ -9,7 +9,7 @@ import ./town { Event, Happening, Town }
 
 pub table Rush | headline: Headline | from: Place | clue: Clue | news: Happening
     | lookalike: Happening {
-  alarm | :fire_alarm     | :offices | :running  | :fire_alarm     | :late_meeting
+  alarm | :fire_alarm     | :offices | :running  | :fire_alarm     | :meeting_rush
   coach | :coach_canceled | :buses   | :suitcase | :coach_canceled | :coach_delayed
   swan  | :swan_loose     | :park    | :running  | :swan_loose     | :running_club
 }

@@ -21,7 +21,7 @@ pub const red_herrings: List<Happening> = [
   :fountain_show,
   :late_train,
   :late_bus,
-  :long_meeting,
+  :ordinary_meeting,
   :rout,
   :flea_market,
 ]
@@ -115,7 +115,7 @@ fn early_end(edit rng: Rng, stories: [Event]) -> Tick? {
 fn red_herring(edit rng: Rng) -> Event {
   what = red_herrings[rng.below(red_herrings.size)]
   from = rng.between(hours.opening, hours.closing - 20 * minute)
-  lasting(what, from, if what is :late_train | :late_bus | :long_meeting { 4 } else { 12 })
+  lasting(what, from, if what is :late_train | :late_bus | :ordinary_meeting { 4 } else { 12 })
 }
 
 fn is_possible(candidate: Event, events: [Event]) -> Bool {

@@ -16,7 +16,7 @@ pub table Happening | scene: Scene  | title: Str {
   first_train       | :at(:station) | "the first train after a stoppage"
   recall            | :at(:buses)   | "a call back to the trains"
   late_bus          | :at(:buses)   | "a late bus"
-  long_meeting      | :at(:offices) | "a meeting that overran"
+  ordinary_meeting  | :at(:offices) | "a meeting that overran"
   fans_arrive       | :at(:station) | "fans arriving"
   half_time         | :at(:stadium) | "half-time"
   rout              | :at(:stadium) | "fans giving up"
@@ -25,8 +25,8 @@ pub table Happening | scene: Scene  | title: Str {
   sale              | :at(:store)   | "a sale"
   flea_market       | :at(:park)    | "the flea market"
   fire_alarm        | :at(:offices) | "a fire alarm"
-  // A player can't tell this from `long_meeting`. It's a rush, and comes on top of any of those.
-  late_meeting      | :at(:offices) | "a meeting that overran"
+  // The alarm's lookalike. A player can't tell it from `ordinary_meeting`, which it may overlap.
+  meeting_rush      | :at(:offices) | "a meeting that overran"
   coach_canceled    | :at(:buses)   | "a canceled coach"
   coach_delayed     | :at(:buses)   | "a delayed coach"
   swan_loose        | :at(:park)    | "a swan on the loose"

@@ -121,7 +121,7 @@ test "Priya tells of an alarm before the rain that began first, while it still e
 
 test "Priya tells of a meeting just when she would of an alarm, and the tally is the same" {
   skipped = each(0..3)
-  var players = [Happening.fire_alarm, :late_meeting].map(what => {
+  var players = [Happening.fire_alarm, :meeting_rush].map(what => {
     events = while_priya_is_away(what)
     crowd_seed = seed_that_sends_off(:priya, events, skipped)
     Player.during(events, goodwill_for_everyone, crowd_seed: crowd_seed)
@@ -133,7 +133,7 @@ test "Priya tells of a meeting just when she would of an alarm, and the tally is
 
   trips = players.map(player => trips_of(:priya, player.app.week.evening.passersby(0))[1])
   expect trips[0].remark?.about == Happening.fire_alarm
-  expect trips[1].remark?.about == Happening.late_meeting
+  expect trips[1].remark?.about == Happening.meeting_rush
   expect floor.reaches_kiosk(trips[0]) == floor.reaches_kiosk(trips[1])
 }
 

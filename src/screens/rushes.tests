@@ -81,7 +81,7 @@ test "an alarm is judged as it was at posting, with the walk from the Offices" {
 }
 
 test "a meeting's runners leave by the Buses stairs, and it's no fire alarm" {
-  var player = Player.during([half_hour_of(:late_meeting, at(19, 10))])
+  var player = Player.during([half_hour_of(:meeting_rush, at(19, 10))])
   _ = player.skip_to(at(19, 18))
   _ = player.press("a")
   expect player.wait(4).contains("Fire alarm 19:18 wrong -2")
