@@ -6,6 +6,7 @@ import ./regulars { Regular, Remark }
 import ./rushes
 import ./schedule
 import ./town { Event, Happening, Town }
+import ./trips { Agenda }
 
 pub type Clue = wet_umbrella | rolled_umbrella | scarf | bag | suitcase | running
 
@@ -174,46 +175,22 @@ fn rush_from(town: Town, event: Event, edit rng: Rng) -> List<Passerby> {
   people
 }
 
-// A customer comes down soon after something happens at their haunt, but doesn't set off until
-// eight minutes after they last reached the concourse. They take things in the order that they
-// began, except that a rush which they've come back to goes first.
+// A customer comes down once for each thing that they have to tell.
 fn visits(town: Town, customer: Regular, edit rng: Rng) -> List<Passerby> {
   claim every person in result { is_honest(person, town) }
 
   from = customer.haunt
-  var people = List<Passerby>(), told = List<Event>(), back_at = schedule.start
-  for event in town.events {
-    ready_at = event.from + rng.between(0, 3 * minute)
-
-    // Most of them see the weather, and they'd drown each other out if they all came to say so.
-    bothers = event.what.scene is not :outdoors or rng.chance(0.6)
-    if not (bothers and event.what.is_seen_from(from) and regulars.is_worth_a_remark(event.what)) {
-      continue
+  var people = List<Passerby>(), agenda = Agenda.new(town, customer)
+  while agenda.next_trip(edit rng) is some(trip) {
+    var person = set_off(town, trip.set_off, from, beyond_the_kiosk(from, edit rng), [], edit rng)
+    person.remark = Remark {
+      by: customer,
+      about: trip.topic.what,
+      wording: rng.below(regulars.wording_count),
     }
 
-    while not told.has(event) {
-      time = max(ready_at, back_at)
-      if not event.is_on(time) { break }
-
-      // As in `rush_from`, it mustn't matter whether a rush is the news or its lookalike.
-      topic = town.events.first_where(other => {
-        rushes.caused_by(other.what)?.from == from
-          and other.from <= back_at
-          and other.is_on(time)
-          and not told.has(other)
-      }) else event
-
-      var person = set_off(town, time, from, beyond_the_kiosk(from, edit rng), [], edit rng)
-      person.remark = Remark {
-        by: customer,
-        about: topic.what,
-        wording: rng.below(regulars.wording_count),
-      }
-
-      back_at = person.arrival + 8 * minute
-      told.push(topic)
-      people.push(person)
-    }
+    agenda.record(trip, person.arrival)
+    people.push(person)
   }
 
   people
