@@ -7,8 +7,8 @@ import ./town { Town }
 pub const checking_time = 4 * minute
 
 // The verdict is fixed when the notice is posted, but the player doesn't learn it until `checked`.
-// `goodwill` is what it earns or costs, with any extra from the late edition.
-pub data Notice { headline: Headline, posted: Tick, checked: Tick, verdict: Verdict, goodwill: Int }
+// `pay` is the goodwill that it earns or costs: the verdict's base pay, and any extra.
+pub data Notice { headline: Headline, posted: Tick, checked: Tick, verdict: Verdict, pay: Int }
 
 pub type Board {
   pub readonly town: Town,
@@ -20,19 +20,19 @@ pub type Board {
     (notice.verdict is :wrong) == not notice.headline.is_true(@town, notice.posted)
   }
 
-  // Only a notice that earns something in the late edition gets more than its verdict's amount.
+  // Only a notice that earns something in the late edition gets more than its verdict's base pay.
   claim every notice in @notices {
-    if @has_late_edition and notice.posted >= hours.at(20, 0) and notice.verdict.goodwill > 0 {
-      notice.verdict.goodwill <= notice.goodwill <= notice.verdict.goodwill + 1
+    if @has_late_edition and notice.posted >= hours.at(20, 0) and notice.verdict.base_pay > 0 {
+      notice.verdict.base_pay <= notice.pay <= notice.verdict.base_pay + 1
     } else {
-      notice.goodwill == notice.verdict.goodwill
+      notice.pay == notice.verdict.base_pay
     }
   }
 
   // A notice that pays gets what the scale gives for the age of its news, and any extra that's due.
   claim every notice in @notices {
-    if notice.goodwill > 0 {
-      is_on_scale(@town, @has_late_edition, notice.headline, notice.posted, notice.goodwill)
+    if notice.pay > 0 {
+      is_on_scale(@town, @has_late_edition, notice.headline, notice.posted, notice.pay)
     }
   }
 
@@ -44,7 +44,7 @@ pub type Board {
   // The same news never pays twice, and it's never free to post it again.
   claim every later in 0..@notices.size {
     every earlier in 0..later {
-      if @notices[later].goodwill >= 0 {
+      if @notices[later].pay >= 0 {
         is_other_news(@town, @notices[earlier], @notices[later].headline, @notices[later].posted)
       }
     }
@@ -52,7 +52,7 @@ pub type Board {
 
   // Nobody is charged for the truth, unless it had been so all evening or they'd already said so.
   claim every later, notice in @notices {
-    if notice.goodwill < 0 and notice.headline.is_true(@town, notice.posted) {
+    if notice.pay < 0 and notice.headline.is_true(@town, notice.posted) {
       is_so_all_evening(@town, notice.headline, notice.posted) or any earlier in 0..later {
         not is_other_news(@town, @notices[earlier], notice.headline, notice.posted)
       }
@@ -74,11 +74,11 @@ spec fn is_on_scale(
   has_late_edition: Bool,
   headline: Headline,
   now: Tick,
-  goodwill: Int,
+  pay: Int,
 ) -> Bool {
   any broke: Tick {
     is_news_from(headline, town, broke, now)
-      and goodwill
+      and pay
         == news.reward(headline, now - broke)
           + if has_late_edition and is_due_extra(headline, broke, now) { 1 } else { 0 }
   }
@@ -109,11 +109,11 @@ spec fn is_first_report(board: Board, headline: Headline, now: Tick) -> Bool {
 }
 
 // The first true report of a change is free, any other true notice costs 1, and a false one 2.
-spec fn is_charged_fairly(board: Board, headline: Headline, now: Tick, goodwill: Int) -> Bool {
+spec fn is_charged_fairly(board: Board, headline: Headline, now: Tick, pay: Int) -> Bool {
   if is_first_report(board, headline, now) {
-    goodwill >= 0
+    pay >= 0
   } else {
-    goodwill == if headline.is_true(board.town, now) { -1 } else { -2 }
+    pay == if headline.is_true(board.town, now) { -1 } else { -2 }
   }
 }
 
@@ -130,9 +130,9 @@ pub spec fn adds_notice(before: Board, after: Board, headline: Headline, now: Ti
   after.notices.last() is some(notice)
     and after.notices == before.notices + [notice]
     and (notice.headline, notice.posted) == (headline, now)
-    and (notice.goodwill > 0) == is_first_and_early(before, headline, now)
-    and notice.goodwill == before.worth(headline, now)
-    and is_charged_fairly(before, headline, now, notice.goodwill)
+    and (notice.pay > 0) == is_first_and_early(before, headline, now)
+    and notice.pay == before.worth(headline, now)
+    and is_charged_fairly(before, headline, now, notice.pay)
 }
 
 pub fn Board.new(town: Town, has_late_edition: Bool = false) -> Board {
@@ -161,15 +161,15 @@ pub fn Board.post(edit self, headline: Headline, now: Tick) {
   if @is_checking(headline, now) { return }
   verdict = @judge(headline, now)
   checked = min(now + checking_time, hours.closing)
-  @notices.push(Notice { headline, posted: now, checked, verdict, goodwill: @worth(headline, now) })
+  @notices.push(Notice { headline, posted: now, checked, verdict, pay: @worth(headline, now) })
 }
 
 fn Board.judge(self, headline: Headline, now: Tick) -> Verdict {
   claim (result is :wrong) == not headline.is_true(@town, now)
-  claim (result.goodwill > 0) == is_first_and_early(self, headline, now)
-  claim is_charged_fairly(self, headline, now, result.goodwill)
-  claim if result.goodwill > 0 { is_on_scale(@town, false, headline, now, result.goodwill) }
-  claim if result.goodwill >= 0 {
+  claim (result.base_pay > 0) == is_first_and_early(self, headline, now)
+  claim is_charged_fairly(self, headline, now, result.base_pay)
+  claim if result.base_pay > 0 { is_on_scale(@town, false, headline, now, result.base_pay) }
+  claim if result.base_pay >= 0 {
     every notice in @notices { is_other_news(@town, notice, headline, now) }
   }
 
@@ -184,13 +184,13 @@ fn Board.judge(self, headline: Headline, now: Tick) -> Verdict {
 
 // What a notice would earn or cost. In the late edition, one that earns anything earns 1 more.
 fn Board.worth(self, headline: Headline, now: Tick) -> Int {
-  usual = @judge(headline, now).goodwill
+  usual = @judge(headline, now).base_pay
   if usual <= 0 or not @is_late_edition(now) { return usual }
 
   // Sooner never pays less, so holding news back for the late edition mustn't gain anything.
   just_before = hours.late_edition - 1
   if headline.broke_at(@town, now) is some(broke) and broke <= just_before {
-    return min(usual + 1, headline.promptness(just_before - broke).goodwill)
+    return min(usual + 1, headline.promptness(just_before - broke).base_pay)
   }
 
   usual + 1
@@ -207,12 +207,12 @@ pub proof fn waiting_never_pays(board: Board, headline: Headline, sooner: Tick, 
 pub fn Board.goodwill(self, time: Tick) -> Int {
   claim result == earned_by(self, time)
 
-  @notices.sum(notice => if notice.checked <= time { notice.goodwill } else { 0 })
+  @notices.sum(notice => if notice.checked <= time { notice.pay } else { 0 })
 }
 
 // Each notice counts once, from four minutes after it was posted or from closing.
 pub spec fn earned_by(board: Board, time: Tick) -> Int {
   board.notices
     .filter(notice => time >= notice.posted + 4 * minute or time >= hours.closing)
-    .sum(notice => notice.goodwill)
+    .sum(notice => notice.pay)
 }

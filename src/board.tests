@@ -64,8 +64,8 @@ test "each headline allows for its own walk, and then pays 3, 2, 1 and nothing" 
 
   for (minutes, goodwill) in [(5, 3), (10, 2), (20, 1)] {
     deadline = broke + (walk + minutes) * minute
-    expect verdict(headline, deadline).goodwill == goodwill
-    expect verdict(headline, deadline + 1).goodwill == goodwill - 1
+    expect verdict(headline, deadline).base_pay == goodwill
+    expect verdict(headline, deadline + 1).base_pay == goodwill - 1
   }
 }
 
@@ -141,7 +141,7 @@ test "the late edition charges the same for a wrong notice, a repeat, and what i
   var board = Board.new(eventful, has_late_edition: true)
   for headline in [Headline.sale_on, :raining, :trains_moving] { board.post(headline, at(20, 1)) }
   board.post(:sale_on, at(20, 5))
-  expect board.notices.map(notice => notice.goodwill) == [4, -2, 0, -1]
+  expect board.notices.map(notice => notice.pay) == [4, -2, 0, -1]
   expect amount(Town {}, :dry_again, at(20, 1)) == -1
 }
 

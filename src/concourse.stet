@@ -40,7 +40,7 @@ fn draw_crowd(edit frame: Frame, evening: Evening) {
   // Only a regular is picked out by name.
   claim before figures.draw_name(_, name, _) {
     any customer: Regular {
-      customer.title == name and evening.goodwill() >= customer.goodwill
+      customer.title == name and evening.goodwill() >= customer.goodwill_needed
     }
   }
 

@@ -101,7 +101,7 @@ test "only a regular has a name and a face" {
     var faces = List<Spot>(), present = List<Regular>()
     for (person, spot) in walkers(evening) {
       remark = person.remark else continue
-      if evening.goodwill() < remark.by.goodwill {
+      if evening.goodwill() < remark.by.goodwill_needed {
         strangers_seen += 1
       } else {
         faces.push(Spot { ..spot, row: spot.row - 1 })
@@ -139,7 +139,7 @@ test "people come out of the stairway that has the sign for their place" {
 fn faces_of(evening: Evening) -> List<(Regular, Spot)> {
   walkers(evening).filter_map(((person, spot)) => {
     customer = (try person.remark).by
-    if evening.goodwill() < customer.goodwill { return none }
+    if evening.goodwill() < customer.goodwill_needed { return none }
     (customer, Spot { ..spot, row: spot.row - 1 })
   })
 }

@@ -5,7 +5,7 @@ import ./crowd { Clue, Passerby }
 import ./evening { Evening }
 import ./figures
 import ./hours { Tick }
-import ./news { Headline, Verdict }
+import ./news { Headline }
 import ./places { Place }
 import ./stage
 
@@ -90,7 +90,7 @@ fn draw_notices(edit frame: Frame, evening: Evening) {
     if evening.now < notice.checked {
       frame.append(" …", stage.plain)
     } else {
-      amount = stage.signed(notice.goodwill)
+      amount = stage.signed(notice.pay)
       frame.append(amount.pad_start(2), notice_style(notice, evening.now))
     }
   }
@@ -110,15 +110,15 @@ fn draw_newest_verdict(edit frame: Frame, evening: Evening) {
 
 fn notice_style(notice: Notice, now: Tick) -> Style {
   is_fresh = now < notice.checked + 2 * hours.minute
-  Style { ..verdict_style(notice.verdict), reverse: is_fresh }
+  Style { ..verdict_style(notice), reverse: is_fresh }
 }
 
 pub fn verdict_text(notice: Notice) -> Text {
-  if notice.goodwill == 0 { return notice.verdict.title }
-  "{notice.verdict.title} {stage.signed(notice.goodwill)}"
+  if notice.pay == 0 { return notice.verdict.title }
+  "{notice.verdict.title} {stage.signed(notice.pay)}"
 }
 
-pub fn verdict_style(verdict: Verdict) -> Style {
-  if verdict.goodwill == 0 { return stage.plain }
-  if verdict.goodwill > 0 { stage.good } else { stage.bad }
+pub fn verdict_style(notice: Notice) -> Style {
+  if notice.pay == 0 { return stage.plain }
+  if notice.pay > 0 { stage.good } else { stage.bad }
 }

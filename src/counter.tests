@@ -1,6 +1,7 @@
 import random
 import ./helpers { busy_town, goodwill_for_everyone, picture, play_until, run_until }
 import ./hours { at }
+import ./news { Verdict }
 import ./rushes
 import ./town { Event, Town }
 
@@ -82,7 +83,7 @@ test "an alarm and a meeting leave the same tally at every moment, whatever they
 
 test "each verdict is shown with what it earned" {
   notices = Verdict.all.map(verdict => {
-    Notice { headline: :raining, posted: 0, checked: 0, verdict, goodwill: verdict.goodwill }
+    Notice { headline: :raining, posted: 0, checked: 0, verdict, pay: verdict.base_pay }
   })
 
   expect notices.map(notice => verdict_text(notice)) == [

@@ -116,9 +116,9 @@ pub fn Evening.goodwill_at(self, time: Tick) -> Int {
 
 pub fn Evening.is_regular(self, customer: Regular, time: Tick) -> Bool {
   proved require time <= @now
-  claim result == (@opening_goodwill + board.earned_by(@board, time) >= customer.goodwill)
+  claim result == (@opening_goodwill + board.earned_by(@board, time) >= customer.goodwill_needed)
 
-  @goodwill_at(time) >= customer.goodwill
+  @goodwill_at(time) >= customer.goodwill_needed
 }
 
 pub data Heard { remark: Remark, at: Tick }

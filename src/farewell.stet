@@ -25,7 +25,7 @@ pub fn draw(edit frame: Frame, week: Week) {
       frame.put(24, row, "☺ ", stage.warm)
       frame.append("{customer.title}, from the {customer.haunt.title}", stage.plain)
     } else {
-      frame.put(24, row, "o a stranger, won at {customer.goodwill} goodwill", stage.muted)
+      frame.put(24, row, "o a stranger, won at {customer.goodwill_needed} goodwill", stage.muted)
     }
   }
 

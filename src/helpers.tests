@@ -11,7 +11,7 @@ import ./stage
 import ./town { Event, Happening, Town }
 
 // Just enough to win all eight, so that one wrong notice loses the last.
-pub const goodwill_for_everyone = Regular.noor.goodwill
+pub const goodwill_for_everyone = Regular.noor.goodwill_needed
 
 pub fn half_hour_of(what: Happening, from: Tick) -> Event {
   Event { what, from, until: from + 30 * minute }

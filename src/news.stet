@@ -16,7 +16,8 @@ pub table Headline | title: Str         | source: Place {
   swan_loose       | "Swan loose"       | :park
 }
 
-pub table Verdict | goodwill: Int | title: Str {
+// `base_pay` leaves out the late edition's extra, so what's really paid is a notice's `pay`.
+pub table Verdict | base_pay: Int | title: Str {
   scoop           | 3             | "a scoop!"
   early           | 2             | "early"
   in_time         | 1             | "just in time"
@@ -29,9 +30,9 @@ pub table Verdict | goodwill: Int | title: Str {
 // A wrong notice costs 2, one that isn't news costs 1, and no other costs anything.
 claim every verdict: Verdict {
   match verdict {
-    :wrong => verdict.goodwill == -2
-    :repeated | :not_news => verdict.goodwill == -1
-    :scoop | :early | :in_time | :late => verdict.goodwill >= 0
+    :wrong => verdict.base_pay == -2
+    :repeated | :not_news => verdict.base_pay == -1
+    :scoop | :early | :in_time | :late => verdict.base_pay >= 0
   }
 }
 
@@ -122,8 +123,8 @@ pub spec fn reward(headline: Headline, age: Int) -> Int {
 // Grades news that's `age` ticks old. The time that it took to walk here isn't held against it.
 pub fn Headline.promptness(self, age: Int) -> Verdict {
   claim result is :scoop | :early | :in_time | :late
-  claim (result.goodwill > 0) == (age <= (@source.walk_minutes + 20) * minute)
-  claim result.goodwill == reward(self, age)
+  claim (result.base_pay > 0) == (age <= (@source.walk_minutes + 20) * minute)
+  claim result.base_pay == reward(self, age)
 
   walk = @source.walk_minutes * minute
   if age <= walk + 5 * minute {
@@ -139,5 +140,5 @@ pub fn Headline.promptness(self, age: Int) -> Verdict {
 
 pub proof fn sooner_never_pays_less(headline: Headline, sooner: Int, later: Int) {
   require sooner <= later
-  claim headline.promptness(sooner).goodwill >= headline.promptness(later).goodwill
+  claim headline.promptness(sooner).base_pay >= headline.promptness(later).base_pay
 }

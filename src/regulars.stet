@@ -2,8 +2,8 @@
 import ./places { Place }
 import ./town { Happening }
 
-// Each is a regular for as long as the kiosk has that much goodwill, and comes from their `haunt`.
-pub table Regular | title: Str | haunt: Place | goodwill: Int {
+// Each is a regular for as long as the kiosk has `goodwill_needed`, and comes from their `haunt`.
+pub table Regular | title: Str | haunt: Place | goodwill_needed: Int {
   ito             | "Mrs. Ito" | :park        | 3
   osei            | "Mr. Osei" | :station     | 8
   dot             | "Dot"      | :stadium     | 15
@@ -15,7 +15,7 @@ pub table Regular | title: Str | haunt: Place | goodwill: Int {
 }
 
 pub fn won_by(goodwill: Int) -> List<Regular> {
-  Regular.all.filter(regular => regular.goodwill <= goodwill)
+  Regular.all.filter(regular => regular.goodwill_needed <= goodwill)
 }
 
 // What someone saw as they set off. `wording` picks among the ways to say it.
@@ -59,4 +59,4 @@ table wordings(what: Happening) -> [Str; wording_count]? {
 }
 
 expect won_by(2).is_empty() and won_by(8) == [:ito, :osei]
-expect Regular.all.map(regular => regular.goodwill).is_sorted()
+expect Regular.all.map(regular => regular.goodwill_needed).is_sorted()

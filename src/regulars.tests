@@ -253,7 +253,7 @@ test "every regular brings word of each rush at their haunt while posting it wou
       for customer in Regular.all.filter(customer => customer.haunt == rush.from) {
         trips = trips_of(customer, people).filter(trip => is_about(trip, event))
         expect trips.size == 1
-        expect rush.headline.promptness(floor.reaches_kiosk(trips[0]) - event.from).goodwill > 0
+        expect rush.headline.promptness(floor.reaches_kiosk(trips[0]) - event.from).base_pay > 0
       }
     }
   })

@@ -96,7 +96,7 @@ fn draw_chart(edit frame: Frame, town: Town, notices: [Notice], headlines: [Head
     for notice in notices.sorted_by(notice => Int(mark_of(notice.verdict))) {
       if notice.headline != headline and some(notice.headline) != opposite { continue }
       symbol = mark_of(notice.verdict).symbol
-      frame.put(column_of(notice.posted), row, symbol, counter.verdict_style(notice.verdict))
+      frame.put(column_of(notice.posted), row, symbol, counter.verdict_style(notice))
     }
   }
 }
@@ -120,7 +120,7 @@ fn describe(item: News, town: Town, notices: [Notice]) -> Row {
   delay = minutes_taken(notice.posted - item.broke)
   row + [
     Run { text: "posted within {delay} min".pad_end(23) },
-    Run { text: counter.verdict_text(notice), style: counter.verdict_style(notice.verdict) },
+    Run { text: counter.verdict_text(notice), style: counter.verdict_style(notice) },
   ]
 }
 
@@ -128,7 +128,7 @@ fn describe(item: News, town: Town, notices: [Notice]) -> Row {
 fn minutes_taken(age: Int) -> Int {
   // Someone who takes these minutes to the guide's scale gets the verdict that the notice got.
   claim every headline: Headline {
-    news.reward(headline, result * minute) == headline.promptness(age).goodwill
+    news.reward(headline, result * minute) == headline.promptness(age).base_pay
   }
 
   max(age.ceil_div(minute), 1)
@@ -160,7 +160,7 @@ fn mistakes(notices: [Notice]) -> Row {
 
 fn total(label: Str, mark: Mark, notices: [Notice]) -> Row {
   marked = notices.filter(notice => mark_of(notice.verdict) == mark)
-  cost = marked.sum(notice => notice.goodwill)
+  cost = marked.sum(notice => notice.pay)
   labeled(label, if marked.is_empty() { "" } else { "{marked.size}, for {cost} goodwill" })
 }
 

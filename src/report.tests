@@ -122,7 +122,7 @@ test "each cell of the chart has the mark of the worst notice in it, or none" (s
       })
 
       expect (mark == '✗') == notices.any(notice => notice.verdict is :wrong)
-      expect (mark is '✗' | '=') == notices.any(notice => notice.verdict.goodwill < 0)
+      expect (mark is '✗' | '=') == notices.any(notice => notice.verdict.base_pay < 0)
       expect (mark is '✗' | '=' | '✓') == not notices.is_empty()
     }
   }
@@ -130,8 +130,8 @@ test "each cell of the chart has the mark of the worst notice in it, or none" (s
 
 test "the report's last line counts every notice that cost something" (seed: Int) {
   board = posted_at_random(seed, each(1, 10))
-  wrong = board.notices.count(notice => notice.verdict.goodwill == -2)
-  stale = board.notices.count(notice => notice.verdict.goodwill == -1)
+  wrong = board.notices.count(notice => notice.verdict.base_pay == -2)
+  stale = board.notices.count(notice => notice.verdict.base_pay == -1)
   page = last_page(board)
   expect page.lines()[..stage.rows - 1].any(line => {
     line.starts_with(" Wrong notices: {wrong}, for -{2 * wrong} goodwill  ")

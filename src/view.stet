@@ -143,7 +143,8 @@ fn clock_status(app: App) -> Str {
 
 fn standing(goodwill: Int) -> Text {
   count = regulars.won_by(goodwill).size
-  next = if Regular.all.get(count) is some(customer) { ", next at {customer.goodwill}" } else { "" }
+  goal = Regular.all.get(count)?.goodwill_needed
+  next = if goal is some(needed) { ", next at {needed}" } else { "" }
   "Goodwill {goodwill}   Regulars {count}/{Regular.all.size}{next}"
 }
 

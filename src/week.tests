@@ -130,7 +130,7 @@ test "only Friday pays extra" (seed: Int) {
 
   for notice in evening.notices() {
     if day is not :friday or notice.posted < hours.at(20, 0) {
-      expect notice.goodwill == notice.verdict.goodwill
+      expect notice.pay == notice.verdict.base_pay
     }
   }
 }
