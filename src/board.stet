@@ -10,6 +10,16 @@ pub const checking_time = 4 * minute
 // `pay` is the goodwill that it earns or costs: the verdict's base pay, and any extra.
 pub data Notice { headline: Headline, posted: Tick, checked: Tick, verdict: Verdict, pay: Int }
 
+fn Notice.new(headline: Headline, posted: Tick, verdict: Verdict, extra: Int = 0) -> Notice {
+  checked = if posted < hours.closing - checking_time {
+    posted + checking_time
+  } else {
+    hours.closing
+  }
+
+  Notice { headline, posted, checked, verdict, pay: verdict.base_pay + extra }
+}
+
 pub type Board {
   pub readonly town: Town,
   pub readonly has_late_edition: Bool,
@@ -131,7 +141,7 @@ pub spec fn adds_notice(before: Board, after: Board, headline: Headline, now: Ti
     and after.notices == before.notices + [notice]
     and (notice.headline, notice.posted) == (headline, now)
     and (notice.pay > 0) == is_first_and_early(before, headline, now)
-    and notice.pay == before.worth(headline, now)
+    and notice.pay == before.judge(headline, now).pay
     and is_charged_fairly(before, headline, now, notice.pay)
 }
 
@@ -158,49 +168,47 @@ pub fn Board.post(edit self, headline: Headline, now: Tick) {
     adds_notice(old self, self, headline, now)
   }
 
-  if @is_checking(headline, now) { return }
-  verdict = @judge(headline, now)
-  checked = min(now + checking_time, hours.closing)
-  @notices.push(Notice { headline, posted: now, checked, verdict, pay: @worth(headline, now) })
+  if not @is_checking(headline, now) { @notices.push(@judge(headline, now)) }
 }
 
-fn Board.judge(self, headline: Headline, now: Tick) -> Verdict {
-  claim (result is :wrong) == not headline.is_true(@town, now)
-  claim (result.base_pay > 0) == is_first_and_early(self, headline, now)
-  claim is_charged_fairly(self, headline, now, result.base_pay)
-  claim if result.base_pay > 0 { is_on_scale(@town, false, headline, now, result.base_pay) }
-  claim if result.base_pay >= 0 {
+// The notice that posting that headline now would make, with its verdict and what it pays.
+fn Board.judge(self, headline: Headline, now: Tick) -> Notice {
+  claim (result.verdict is :wrong) == not headline.is_true(@town, now)
+  claim (result.pay > 0) == is_first_and_early(self, headline, now)
+  claim is_charged_fairly(self, headline, now, result.pay)
+  claim if result.pay > 0 {
+    is_on_scale(@town, false, headline, now, result.verdict.base_pay)
+  }
+
+  claim if result.pay >= 0 {
     every notice in @notices { is_other_news(@town, notice, headline, now) }
   }
 
-  if not headline.is_true(@town, now) { return :wrong }
-  broke = headline.broke_at(@town, now) else return :not_news
+  if not headline.is_true(@town, now) { return Notice.new(headline, now, :wrong) }
+  broke = headline.broke_at(@town, now) else return Notice.new(headline, now, :not_news)
   if @notices.any(notice => notice.headline == headline and notice.posted >= broke) {
-    return :repeated
+    return Notice.new(headline, now, :repeated)
   }
 
-  headline.promptness(now - broke)
+  verdict = headline.promptness(now - broke)
+  extra = if @is_late_edition(now) { late_edition_extra(headline, broke, verdict) } else { 0 }
+  Notice.new(headline, now, verdict, extra)
 }
 
-// What a notice would earn or cost. In the late edition, one that earns anything earns 1 more.
-fn Board.worth(self, headline: Headline, now: Tick) -> Int {
-  usual = @judge(headline, now).base_pay
-  if usual <= 0 or not @is_late_edition(now) { return usual }
-
-  // Sooner never pays less, so holding news back for the late edition mustn't gain anything.
+// A notice that earns anything earns 1 more, unless it would then pay to hold news back for this.
+fn late_edition_extra(headline: Headline, broke: Tick, verdict: Verdict) -> Int {
+  if verdict.base_pay <= 0 { return 0 }
   just_before = hours.late_edition - 1
-  if headline.broke_at(@town, now) is some(broke) and broke <= just_before {
-    return min(usual + 1, headline.promptness(just_before - broke).base_pay)
-  }
-
-  usual + 1
+  would_beat_sooner =
+    broke <= just_before and verdict.base_pay >= headline.promptness(just_before - broke).base_pay
+  if would_beat_sooner { 0 } else { 1 }
 }
 
 // While a headline stays true, waiting to post it never earns more, even in the late edition.
-pub proof fn waiting_never_pays(board: Board, headline: Headline, sooner: Tick, later: Tick) {
+pub proof fn sooner_never_pays_less(board: Board, headline: Headline, sooner: Tick, later: Tick) {
   require hours.opening <= sooner <= later
   require every time in sooner..=later { headline.is_true(board.town, time) }
-  claim board.worth(headline, sooner) >= board.worth(headline, later)
+  claim board.judge(headline, sooner).pay >= board.judge(headline, later).pay
 }
 
 // What the verdicts that have come back by then add up to.

@@ -138,7 +138,8 @@ pub fn Headline.promptness(self, age: Int) -> Verdict {
   }
 }
 
-pub proof fn sooner_never_pays_less(headline: Headline, sooner: Int, later: Int) {
+// This is only about the scale. `board.sooner_never_pays_less` is about what's paid.
+pub proof fn base_pay_never_rises_with_age(headline: Headline, sooner: Int, later: Int) {
   require sooner <= later
   claim headline.promptness(sooner).base_pay >= headline.promptness(later).base_pay
 }
