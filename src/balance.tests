@@ -67,18 +67,15 @@ fn goodwill_after_a_week(player: Player, seed: Int) -> Int {
   week.evening.goodwill()
 }
 
-// A clue, and the stairway that it came down.
-type Sighting = (Clue, Place)
-
-fn count(seen: [Sighting], clue: Clue, from: [Place]) -> Int {
-  seen.count(sighting => sighting.0 == clue and from.has(sighting.1))
-}
-
 // The floor shows that someone isn't going to a place once they're walking away from its stairway,
 // or have left by another.
 fn is_seen_to_avoid(person: Passerby, place: Place, now: Tick) -> Bool {
   here = floor.spot(person, now) else return person.to != place
   (here.column - person.from.column) * (here.column - place.column) > 0
+}
+
+fn count_with(people: [Passerby], clue: Clue, from: Place) -> Int {
+  people.count(person => person.from == from and person.clues.has(clue))
 }
 
 fn count_avoiding(evening: Evening, clue: Clue, from: Place, place: Place) -> Int {
@@ -91,15 +88,14 @@ fn count_avoiding(evening: Evening, clue: Clue, from: Place, place: Place) -> In
 fn is_snack_time(now: Tick) -> Bool { at(19, 26) <= now < at(19, 42) }
 
 fn watch(edit evening: Evening, edit beliefs: Set<Headline>) {
-  seen = evening.passersby(evening.now - 3 * minute)
-    .flat_map(person => person.clues.map(clue => (clue, person.from)))
+  recent = evening.passersby(evening.now - 3 * minute)
   is_exodus = if is_snack_time(evening.now) {
     count_avoiding(evening, :scarf, :stadium, :store) >= 5
   } else {
-    count(seen, :scarf, [:stadium]) >= 5
+    count_with(recent, :scarf, :stadium) >= 5
   }
 
-  act_on(seen, is_exodus, edit evening, edit beliefs)
+  act_on((clue, from) => count_with(recent, clue, from), is_exodus, edit evening, edit beliefs)
   for rush in Rush.all {
     if count_avoiding(evening, rush.clue, rush.from, rushes.destination(rush, false)) >= 2 {
       post_once_an_hour(edit evening, rush.headline)
@@ -132,36 +128,35 @@ fn Tally.shows(self, clue: Clue, from: [Place]) -> Bool {
   from.any(place => @count(clue, place) > 0)
 }
 
-// The marks in the last three minutes of the tally.
-fn tally_marks(evening: Evening) -> List<Sighting> {
-  tally = Tally.new(evening)
-  Place.all.flat_map(place => {
-    Clue.all.flat_map(clue => List.filled(tally.count(clue, place), (clue, place)))
-  })
-}
-
 fn read_tally(edit evening: Evening, edit beliefs: Set<Headline>) {
-  seen = tally_marks(evening)
-  is_exodus = count(seen, :scarf, [:stadium]) >= 4 and not is_snack_time(evening.now)
-  act_on(seen, is_exodus, edit evening, edit beliefs)
+  tally = Tally.new(evening)
+  is_exodus = tally.count(:scarf, :stadium) >= 4 and not is_snack_time(evening.now)
+  act_on((clue, from) => tally.count(clue, from), is_exodus, edit evening, edit beliefs)
 }
 
 fn gamble(edit evening: Evening, edit beliefs: Set<Headline>) {
   read_tally(edit evening, edit beliefs)
   if not (5 * minute < evening.now % hours.hour < 35 * minute) { return }
-  seen = tally_marks(evening)
+  tally = Tally.new(evening)
   for rush in Rush.all {
-    if count(seen, rush.clue, [rush.from]) >= 2 { post_once_an_hour(edit evening, rush.headline) }
+    if tally.count(rush.clue, rush.from) >= 2 { post_once_an_hour(edit evening, rush.headline) }
   }
 }
 
-fn act_on(seen: [Sighting], is_exodus: Bool, edit evening: Evening, edit beliefs: Set<Headline>) {
-  is_wet = count(seen, :wet_umbrella, [:buses, :offices]) > 0
-  is_clearing = count(seen, :rolled_umbrella, [:park, :buses]) > 0
-  has_luggage = count(seen, :suitcase, [:station]) > 0
-  is_detour = count(seen, :running, [:station]) >= 3
+// Posts whatever has changed, apart from rushes. `count` says how often a clue has come down a
+// stairway in about the last three minutes, and `beliefs` are the stories that seem to be going on.
+fn act_on(
+  count: fn(Clue, Place) -> Int,
+  is_exodus: Bool,
+  edit evening: Evening,
+  edit beliefs: Set<Headline>,
+) {
+  is_wet = count(:wet_umbrella, :buses) + count(:wet_umbrella, :offices) > 0
+  is_clearing = count(:rolled_umbrella, :park) + count(:rolled_umbrella, :buses) > 0
+  has_luggage = count(:suitcase, :station) > 0
+  is_detour = count(:running, :station) >= 3
   is_early_exodus = is_exodus and evening.now < schedule.full_time
-  has_bags = count(seen, :bag, [:store]) > 0
+  has_bags = count(:bag, :store) > 0
 
   var posts = List<Headline>()
   if is_wet and not is_clearing and beliefs.add(:raining) { posts.push(:raining) }
@@ -249,6 +244,22 @@ fn open_for(evening: Evening, first: Headline, second: Headline) -> Int? {
   if is_closed { none } else { evening.now - opened }
 }
 
+// What the planner expects to earn, in round numbers. They count on a scoop for each headline.
+const scoop_pay = 3
+
+// Each half of an evening has two of the three stories. Rain and a stoppage each have two headlines
+// and a sale has one, so a story averages five thirds of a scoop.
+const stories_per_half = 2
+const story_pay = 5
+
+// The game ends early only on some evenings, and is counted with the second half.
+const game_pay = 1
+const second_half_pay = stories_per_half * story_pay + game_pay
+const evening_pay = stories_per_half * story_pay + second_half_pay
+
+// A couple of Friday's notices will have the late edition's extra. It's counted only until Friday.
+const late_edition_pay = 2
+
 // The goodwill that the week is likely to end with, if the rushes are left alone from now on.
 fn course(evening: Evening, day: Day) -> Int {
   open_stories = [(Headline.raining, Headline.dry_again), (:trains_stopped, :trains_moving)].count(
@@ -258,7 +269,6 @@ fn course(evening: Evening, day: Day) -> Int {
     evening.now < notice.checked and not Rush.all.any(rush => rush.headline == notice.headline)
   })
 
-  // Each half of an evening has two of these three stories.
   is_first_half = evening.now < at(19, 30)
   half_began = if is_first_half { hours.opening } else { at(19, 30) }
   stories_posted = [Headline.raining, :trains_stopped, :sale_on].count(
@@ -266,11 +276,11 @@ fn course(evening: Evening, day: Day) -> Int {
   )
 
   evening.goodwill()
-    + 21 * (Int(Day.friday) - Int(day))
-    + 3 * (open_stories + being_checked)
-    + 5 * max(2 - stories_posted, 0)
-    + (if is_first_half { 11 } else { 0 })
-    + (if day is :friday { 0 } else { 2 })
+    + evening_pay * (Int(Day.friday) - Int(day))
+    + scoop_pay * (open_stories + being_checked)
+    + story_pay * max(stories_per_half - stories_posted, 0)
+    + (if is_first_half { second_half_pay } else { 0 })
+    + (if day is :friday { 0 } else { late_edition_pay })
 }
 
 // Posting what's usually so works as an alarm for its opposite, at a cost of 1 each time.
