@@ -7,7 +7,7 @@ cd "$(dirname "$0")/.."
 work=$(mktemp -d)
 trap 'rm -rf "$work"' EXIT
 cp -R package.stet src "$work"
-cat >> "$work/src/balance.tests" <<'END'
+cat >> "$work/src/balance/results.tests" <<'END'
 
 test "in 2,000 weeks, the watcher wins every regular in at least 19 of 20" {
   set_time_limit(30m)
@@ -16,10 +16,10 @@ test "in 2,000 weeks, the watcher wins every regular in at least 19 of 20" {
 
 test "in 2,000 weeks, the planner wins every regular in under half, whatever they aim at" {
   set_time_limit(30m)
-  player = Player.tally_planner(each(0, 110, 115, 120, 1000))
-  expect weeks_with_every_regular(player, 2000, first_seed: 0) < 1000
+  strategy = Strategy.tally_planner(each(0, 110, 115, 120, 1000))
+  expect weeks_with_every_regular(strategy, 2000, first_seed: 0) < 1000
 }
 END
 
 cd "$work"
-stet test src/balance.tests --only "in 2,000 weeks" --optimized
+stet test src/balance/results.tests --only "in 2,000 weeks" --optimized
