@@ -1,6 +1,7 @@
 // The state of the interface, and what the player can do to it.
 import ./hours
 import ./rushes { Rush }
+import ./town { Town }
 import ./week { Week }
 
 pub data App {
@@ -17,7 +18,17 @@ pub data App {
   is_finished: Bool = false,
 }
 
+// What fills the screen. The question about quitting goes on top of any of these.
+pub type Page = guide | briefing(Rush) | kiosk | report(Town) | farewell
+
 pub fn App.new(seed: Int) -> App { App { week: Week.new(seed) } }
+
+pub fn App.page(self) -> Page {
+  if @is_reading_guide { return :guide }
+  if @is_finished { return :farewell }
+  if @briefing is some(rush) { return :briefing(rush) }
+  if @week.evening.revealed_town() is some(town) { :report(town) } else { :kiosk }
+}
 
 // How much real time one of the town's ticks takes.
 pub fn App.tick_period(self) -> Duration {

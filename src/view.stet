@@ -36,20 +36,26 @@ pub fn show(edit app: App) {
 
 fn handle_events(edit app: App) {
   if app.is_confirming_quit { return }
-  if app.is_reading_guide {
-    turn_page(edit app.guide_page, guide.page_count)
-    if is_any_pressed([:enter, :escape, :char(' '), :char('?')]) { app.is_reading_guide = false }
-  } else if ui.is_pressed(:char('?')) {
+  page = app.page()
+  if page is not :guide and ui.is_pressed(:char('?')) {
     app.is_reading_guide = true
     app.guide_page = 0
-  } else if app.briefing is not none {
-    if ui.is_pressed(:enter) { app.briefing = none }
-  } else if app.week.evening.revealed_town() is some(town) {
-    evening = app.week.evening
-    turn_page(edit app.report_page, report.page_count(town, evening.notices(), evening.headlines))
-    if ui.is_pressed(:enter) { app.leave_report() }
-  } else {
-    keep_kiosk(edit app)
+    return
+  }
+
+  match page {
+    :guide => {
+      turn_page(edit app.guide_page, guide.page_count)
+      if is_any_pressed([:enter, :escape, :char(' '), :char('?')]) { app.is_reading_guide = false }
+    }
+    :briefing(_) => if ui.is_pressed(:enter) { app.briefing = none }
+    :kiosk => keep_kiosk(edit app)
+    :report(town) => {
+      evening = app.week.evening
+      turn_page(edit app.report_page, report.page_count(town, evening.notices(), evening.headlines))
+      if ui.is_pressed(:enter) { app.leave_report() }
+    }
+    :farewell => {}
   }
 }
 
@@ -92,31 +98,36 @@ fn draw_centered(edit screen: Frame, app: App) {
 }
 
 fn draw(edit frame: Frame, app: App) {
-  if app.is_reading_guide {
-    guide.draw(edit frame, app.guide_page)
-    stage.put_keys(edit frame, [("enter", "go to the kiosk"), ("q", "quit")])
-    return draw_page_number(edit frame, app.guide_page, guide.page_count)
-  }
-
   evening = app.week.evening
-  draw_header(edit frame, app)
-  if app.is_finished {
-    farewell.draw(edit frame, app.week)
-    stage.put_keys(edit frame, [("q", "quit")])
-  } else if app.briefing is some(rush) {
-    guide.draw_new_headline(edit frame, rush)
-    stage.put_keys(edit frame, [("enter", "open the kiosk"), ("q", "quit")])
-  } else if evening.revealed_town() is some(town) {
-    report.draw(edit frame, town, evening.notices(), evening.headlines, app.report_page)
-    next = if app.week.tomorrow() is some(day) { "open on {day.title}" } else { "end the week" }
-    stage.put_keys(edit frame, [("enter", next), ("q", "quit")])
-    page_count = report.page_count(town, evening.notices(), evening.headlines)
-    draw_page_number(edit frame, app.report_page, page_count)
-  } else {
-    concourse.draw(edit frame, evening)
-    counter.draw(edit frame, evening)
-    talk.draw(edit frame, evening)
-    draw_footer(edit frame)
+  page = app.page()
+  if page is not :guide { draw_header(edit frame, app) }
+  match page {
+    :guide => {
+      guide.draw(edit frame, app.guide_page)
+      stage.put_keys(edit frame, [("enter", "go to the kiosk"), ("q", "quit")])
+      draw_page_number(edit frame, app.guide_page, guide.page_count)
+    }
+    :briefing(rush) => {
+      guide.draw_new_headline(edit frame, rush)
+      stage.put_keys(edit frame, [("enter", "open the kiosk"), ("q", "quit")])
+    }
+    :kiosk => {
+      concourse.draw(edit frame, evening)
+      counter.draw(edit frame, evening)
+      talk.draw(edit frame, evening)
+      draw_footer(edit frame)
+    }
+    :report(town) => {
+      report.draw(edit frame, town, evening.notices(), evening.headlines, app.report_page)
+      next = if app.week.tomorrow() is some(day) { "open on {day.title}" } else { "end the week" }
+      stage.put_keys(edit frame, [("enter", next), ("q", "quit")])
+      page_count = report.page_count(town, evening.notices(), evening.headlines)
+      draw_page_number(edit frame, app.report_page, page_count)
+    }
+    :farewell => {
+      farewell.draw(edit frame, app.week)
+      stage.put_keys(edit frame, [("q", "quit")])
+    }
   }
 }
 

@@ -3,7 +3,8 @@ import ../helpers { play_until }
 import ../hours
 import ../regulars { Regular }
 import ../week { Day, Week }
-import ./player { Player, clock_of }
+import ./evenings { fullest_friday }
+import ./player { Player, clock_of, left, right }
 
 test "Enter leads from each report to the next evening, and from Friday's to the farewell" {
   var player = Player.new()
@@ -76,4 +77,12 @@ test "the farewell says what the street makes of the week's last goodwill" {
   player.skip_to_closing()
   farewell = player.press("\r")
   expect farewell.lines()[5].trim() == line
+}
+
+test "the report's keys do nothing at the farewell, though Friday's report had two pages" {
+  var player = Player.during(fullest_friday(0), day: :friday)
+  expect player.skip_to(hours.closing).contains("(1 of 2)")
+  farewell = player.press("\r")
+  before = copy player.app
+  expect player.press(each(left, right, "\r")) == farewell and player.app == before
 }
