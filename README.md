@@ -125,9 +125,10 @@ tally would have been the same, mark for mark, had any news been its lookalike o
 that the guide rules out a rush's news only where the town does.
 
 ### Is my notice judged fairly?
-It's proved that a notice is refused only if the kiosk has closed, its headline isn't on the board,
-or you posted the same one in the last four minutes. It's marked wrong exactly if it was false when
-you posted it, in the same town that the clues came from. Time passing never changes its verdict.
+It's proved that a notice is refused exactly if the kiosk has closed, its headline isn't on the
+board, or you posted the same one in the last four minutes. Any other is taken, with the time on the
+clock. It's marked wrong exactly if it was false at that time, in the same town that the clues came
+from. Time passing never changes a notice or its verdict.
 
 It's proved that each notice earns or costs just what "What a notice earns" says, with the walk
 taken from the nearest place where the news can be seen. So the same news never pays twice, and your
