@@ -6,7 +6,7 @@ cd "$(dirname "$0")/.."
 # The gate would run any test that's in the project, so these are added to a copy of it.
 work=$(mktemp -d)
 trap 'rm -rf "$work"' EXIT
-cp -R package.stet src "$work"
+cp -R package.stet README.md src "$work"
 cat >> "$work/src/balance/results.tests" <<'END'
 
 test "in 2,000 weeks, the watcher wins every regular in at least 19 of 20" {
